@@ -1,0 +1,21 @@
+# Notes
+
+## Open questions about the spec
+
+- **What's in force at the table's first midnight?** That depends on the evening before, which the
+  table doesn't give. We take the schedule to have been running for a week, on days like the first.
+  The days after the table are taken to be like the last, since their rules can start early enough
+  to fall inside it.
+- **Is a ramp of no time a jump that somebody asked for?** We say yes. Every rule has to state its
+  ramp, so the only way to get a jump is to write `over 0m`.
+
+## Rules that must always hold
+
+1. My plants never get a jump that I didn't ask for. A rule takes over from the value reached so
+   far, at midnight as at any other time.
+2. Each rule starts when its anchor really falls that day, wherever I wrote it in the schedule.
+3. A ramp that's left alone goes straight to my target, gets there on time and stays there.
+4. The setpoint is never hotter than my hottest target, or colder than my coldest.
+5. When rules start in the same minute, the one that I wrote last wins, and the others do nothing.
+6. Every minute of every day in my table gets exactly one setpoint, in order.
+7. If my schedule or my table has a mistake, I'm told where, and get no setpoints at all.
