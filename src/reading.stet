@@ -1,0 +1,25 @@
+// What the readers of the schedule and of the sun table have in common.
+
+// Something wrong with a file. `line` is none if no single line is to blame.
+pub data Mistake { line: Size?, message: Text }
+
+pub fn unexpected(line: Size, wanted: Str, found: Str) -> Mistake {
+  shown = if found.is_empty() { "nothing" } else { "\"{found}\"" }
+  Mistake { line, message: "expected {wanted}, but found {shown}" }
+}
+
+// Reads H:MM or HH:MM as minutes after midnight. It's up to the caller how late that may be.
+pub fn parse_time(text: Str) -> Size? {
+  (hours_text, some(minutes_text)) = text.cut(':') else return none
+  if hours_text.size > 2 or minutes_text.size != 2 { return none }
+  hours = try hours_text.parse_digits(10)
+  minutes = try minutes_text.parse_digits(10)
+  if minutes < 60 { Int(hours) * 60 + Int(minutes) } else { none }
+}
+
+expect parse_time("00:00") == 0
+expect parse_time("6:05") == 365
+expect parse_time("24:03") == 1443
+
+expect parse_time(each("", "6", "6:5", ":30", "06:60", "006:00", "06:00:00", "-1:00", "6pm"))
+  is none

@@ -1,0 +1,108 @@
+// The schedule language. Each line is blank or a rule, and `#` begins a comment.
+//
+//   rule   = "at" anchor "ramp" "to" temperature "over" span
+//   anchor = H:MM | ("sunrise" | "sunset") [("+" | "-") span]
+//   span   = 45m | 2h | 1h30m
+import scan
+import ./ramp { Degrees, Span, Temperature, minutes_per_day }
+import ./reading { Mistake, parse_time, unexpected }
+
+pub type SunEvent = sunrise | sunset
+pub type ClockTime = Int where 0 <= it < minutes_per_day
+pub type Offset = Int where -minutes_per_day <= it <= minutes_per_day
+pub type Anchor = clock(ClockTime) | sun(SunEvent, Offset)
+pub data Rule { line: Size, anchor: Anchor, target: Temperature, ramp: Span }
+pub data Schedule { rules: List<Rule> }
+
+pub fn parse(text: Str) -> Schedule {
+  var rules = List<Rule>()
+  for index, source in text.trim_prefix("\u{feff}").lines() {
+    (code, _) = source.cut('#')
+    if code.is_blank() { continue }
+    var line = Line { number: index + 1, scanner: scan.new(code) }
+    rules.push(line.rule())
+    line.end()
+  }
+
+  if rules.is_empty() {
+    fail Mistake { line: none, message: "the schedule has no rules" }
+  }
+
+  Schedule { rules }
+}
+
+// The part of a line that's still to be read.
+type Line { number: Size, scanner: scan.Scanner }
+
+const blanks = ascii_set(" \t")
+const blanks_and_signs = ascii_set(" \t+-")
+
+// Returns the next word, which is empty at the end of the line.
+fn Line.word(edit self) -> Text {
+  @scanner.skip_while(blanks)
+  @scanner.eat_until_one_of(blanks)
+}
+
+fn Line.keyword(edit self, keyword: Str) {
+  word = @word()
+  if word != keyword { fail unexpected(@number, "\"{keyword}\"", word) }
+}
+
+fn Line.end(edit self) {
+  word = @word()
+  if not word.is_empty() { fail unexpected(@number, "the end of the line", word) }
+}
+
+fn Line.rule(edit self) -> Rule {
+  @keyword("at")
+  anchor = @anchor()
+  @keyword("ramp")
+  @keyword("to")
+  target = @temperature()
+  @keyword("over")
+  Rule { line: @number, anchor, target, ramp: @span() }
+}
+
+fn Line.anchor(edit self) -> Anchor {
+  @scanner.skip_while(blanks)
+  start = @scanner.offset()
+
+  // A sign ends the name too, so that `sunrise-1h` needs no spaces.
+  name = @scanner.eat_until_one_of(blanks_and_signs)
+  if SunEvent.from_name(name) is some(event) { return :sun(event, @offset()) }
+
+  _ = @scanner.eat_until_one_of(blanks)
+  word = @scanner.text_since(start)
+  if parse_time(word) is some(minutes) and minutes < minutes_per_day { return :clock(minutes) }
+  fail unexpected(@number, "sunrise, sunset or a time from 00:00 to 23:59", word)
+}
+
+fn Line.offset(edit self) -> Offset {
+  if @scanner.eat_token("+") { @span() } else if @scanner.eat_token("-") { -@span() } else { 0 }
+}
+
+fn Line.temperature(edit self) -> Temperature {
+  word = @word()
+  degrees = Degrees.read(word)
+    else fail unexpected(@number, "a temperature such as 18.5, with at most two decimals", word)
+  Temperature.of(degrees)
+    else fail unexpected(@number, "a temperature from -999.99 to 999.99", word)
+}
+
+fn Line.span(edit self) -> Span {
+  word = @word()
+  parse_span(word) else fail unexpected(@number, "a duration up to 24h, such as 45m or 1h30m", word)
+}
+
+fn parse_span(word: Str) -> Span? {
+  (hours_text, after_hours) = word.cut('h')
+  rest = after_hours else return parse_minutes(word)
+  hours = try Span.of(try hours_text.parse_digits(10))
+  minutes = if rest.is_empty() { 0 } else { try parse_minutes(rest) }
+  Span.of(hours * 60 + minutes)
+}
+
+fn parse_minutes(word: Str) -> Span? {
+  digits = try word.strip_suffix("m")
+  Span.of(try digits.parse_digits(10))
+}

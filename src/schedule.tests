@@ -1,0 +1,68 @@
+fn mistake_in(text: Str) -> Text {
+  _ = parse(text) catch mistake { return "{mistake.line else 0}: {mistake.message}" }
+  "no mistake"
+}
+
+test "a schedule has a rule on each line, among comments and blank lines" {
+  text = "\u{feff}# Tomatoes, in °C\r\n\r\n"
+    + "at sunrise - 1h ramp to 18.5 over 45m  # warm up\r\n"
+    + "\tat 9:05   ramp to 21 over 0m\n"
+    + "at sunset ramp to -0.25 over 1h30m"
+
+  expect parse(text).rules == [
+    Rule { line: 3, anchor: :sun(:sunrise, -60), target: 18.5, ramp: 45 },
+    Rule { line: 4, anchor: :clock(545), target: 21, ramp: 0 },
+    Rule { line: 5, anchor: :sun(:sunset, 0), target: -0.25, ramp: 90 },
+  ]
+}
+
+test "spaces around an offset's sign are optional" {
+  anchor = each("sunset+90m", "sunset +1h30m", "sunset+ 90m", "sunset + 1h30m")
+  expect parse("at {anchor} ramp to 1 over 1m").rules[0].anchor == :sun(:sunset, 90)
+}
+
+test "the ends of each range are allowed" {
+  expect parse("at 23:59 ramp to 999.99 over 24h\nat sunrise - 1440m ramp to -999.99 over 0h").rules
+    == [
+      Rule { line: 1, anchor: :clock(1439), target: 999.99, ramp: 1440 },
+      Rule { line: 2, anchor: :sun(:sunrise, -1440), target: -999.99, ramp: 0 },
+    ]
+}
+
+test "a mistake in a rule's wording says what was expected" {
+  expect mistake_in("\n06:00 ramp to 18 over 1h") == `2: expected "at", but found "06:00"`
+  expect mistake_in("at sunrise 1h ramp to 18 over 1h") == `1: expected "ramp", but found "1h"`
+  expect mistake_in("at 06:00 ramp 18 over 1h") == `1: expected "to", but found "18"`
+  expect mistake_in("at 06:00 ramp to 18") == `1: expected "over", but found nothing`
+  expect mistake_in("at 06:00 ramp to 18 over 1h 30m")
+    == `1: expected the end of the line, but found "30m"`
+}
+
+test "a bad anchor is refused" {
+  word = each("dawn", "sunrises", "24:00", "6:60", "06:00+1h", "-1h")
+  expect mistake_in("at {word} ramp to 18 over 1h")
+    == "1: expected sunrise, sunset or a time from 00:00 to 23:59, but found \"{word}\""
+}
+
+test "a bad temperature is refused, and never rounded" {
+  word = each("warm", "18C", "18,5", "18.125", "-", "99999999999999999999")
+  expect mistake_in("at 06:00 ramp to {word} over 1h")
+    == "1: expected a temperature such as 18.5, with at most two decimals, but found \"{word}\""
+}
+
+test "a temperature out of range is refused" {
+  word = each("1000", "-1000")
+  expect mistake_in("at 06:00 ramp to {word} over 1h")
+    == "1: expected a temperature from -999.99 to 999.99, but found \"{word}\""
+}
+
+test "a bad duration is refused, as a ramp or as an offset" {
+  word = each("30", "1h30", "h", "m", "1.5h", "-5m", "30m1h", "24h1m", "9223372036854775807h")
+  rule = each("at 06:00 ramp to 18 over {word}", "at sunset + {word} ramp to 18 over 1h")
+  expect mistake_in(rule)
+    == "1: expected a duration up to 24h, such as 45m or 1h30m, but found \"{word}\""
+}
+
+test "a schedule needs a rule" {
+  expect mistake_in(each("", "# nothing yet\n")) == "0: the schedule has no rules"
+}
