@@ -1,0 +1,81 @@
+// The grower's table of sunrises and sunsets: CSV, with a row for each day.
+import csv
+import time
+import ./ramp { minutes_per_day }
+import ./reading { Mistake, parse_time, unexpected }
+
+// Minutes after the midnight that begins the row's date. In a northern summer the sun can set after
+// the next midnight, which the table writes as 24:03.
+pub type SunTime = Int where 0 <= it < 2 * minutes_per_day
+
+pub data SunDay { sunrise: SunTime, sunset: SunTime }
+
+// `days` are consecutive, and begin on `first`.
+pub data SunTable { first: time.Date, days: List<SunDay> } where days.size > 0
+
+const columns: [Str; 3] = ["date", "sunrise", "sunset"]
+
+pub fn parse(text: Str) -> SunTable {
+  read_rows(text) catch csv.ParseError(error) {
+    fail Mistake { line: error.line, message: "{error.kind.message()}" }
+  }
+}
+
+fn read_rows(text: Str) -> SunTable {
+  var reader = csv.named_reader(text, csv.guess_separator(text))
+  reader.rename_columns(name => name.trim().lower_ascii())
+  for column in columns {
+    if not reader.names.any(name => name == column) {
+      fail Mistake { line: none, message: "the table's first row has no \"{column}\" heading" }
+    }
+  }
+
+  if not reader.next() {
+    fail Mistake { line: none, message: "the table has no days" }
+  }
+
+  first = read_date(reader)
+  var days: List<SunDay> = [read_day(reader)]
+  var previous = first
+  while reader.next() {
+    date = read_date(reader)
+    if time.days_between(previous, date) != 1 {
+      fail unexpected(reader.line, "the day after {previous}", "{date}")
+    }
+
+    days.push(read_day(reader))
+    previous = date
+  }
+
+  SunTable { first, days }
+}
+
+fn cell(reader: csv.Reader, column: Str) -> Text {
+  (reader.get(column) else panic("the headings were checked")).trim()
+}
+
+fn read_date(reader: csv.Reader) -> time.Date {
+  text = cell(reader, "date")
+  time.Date.parse(text) else fail unexpected(reader.line, "a date such as 2027-03-01", text)
+}
+
+fn read_day(reader: csv.Reader) -> SunDay {
+  sunrise = read_time(reader, "sunrise", minutes_per_day)
+  sunset = read_time(reader, "sunset", 2 * minutes_per_day)
+
+  // We don't guess, since this could as well be swapped columns or a 12-hour clock.
+  if sunset <= sunrise {
+    wanted = "a sunset after sunrise (write 18:30 for 6:30 pm, and 24:10 for ten past midnight)"
+    fail unexpected(reader.line, wanted, cell(reader, "sunset"))
+  }
+
+  SunDay { sunrise, sunset }
+}
+
+fn read_time(reader: csv.Reader, column: Str, end: Int) -> SunTime {
+  require end <= 2 * minutes_per_day
+
+  text = cell(reader, column)
+  if parse_time(text) is some(minutes) and minutes < end { return minutes }
+  fail unexpected(reader.line, "a {column} from 00:00 to {end / 60 - 1}:59", text)
+}

@@ -1,0 +1,59 @@
+const headings = "date,sunrise,sunset\n"
+
+fn mistake_in(text: Str) -> Text {
+  _ = parse(text) catch mistake { return "{mistake.line else 0}: {mistake.message}" }
+  "no mistake"
+}
+
+test "a table has a row for each day, leap days included" {
+  sun = parse("{headings}2028-02-28,07:29,18:17\n2028-02-29,7:27,18:19\n\n2028-03-01,07:25,18:21")
+  expect "{sun.first}" == "2028-02-28"
+  expect sun.days == [
+    SunDay { sunrise: 449, sunset: 1097 },
+    SunDay { sunrise: 447, sunset: 1099 },
+    SunDay { sunrise: 445, sunset: 1101 },
+  ]
+}
+
+test "a spreadsheet's export is read by its headings" {
+  rows = "\u{feff}Sunset|Note| Date |SUNRISE\r\n18:00|\"windy, wet\"|2027-03-01| 06:00\r\n"
+  expect parse(rows.replace("|", each(",", ";", "\t"))).days
+    == [SunDay { sunrise: 360, sunset: 1080 }]
+}
+
+test "the sun may set after midnight" {
+  expect parse("{headings}2027-06-21,02:55,24:03").days == [SunDay { sunrise: 175, sunset: 1443 }]
+}
+
+test "a day that's missing, repeated or out of order is refused" {
+  date = each("2027-03-04", "2027-03-02", "2027-03-01")
+  expect mistake_in("{headings}2027-03-02,06:00,18:00\n{date},06:00,18:00")
+    == "3: expected the day after 2027-03-02, but found \"{date}\""
+}
+
+test "a bad cell is refused" {
+  expect mistake_in("{headings}2027-02-29,06:00,18:00")
+    == `2: expected a date such as 2027-03-01, but found "2027-02-29"`
+  expect mistake_in("{headings}2027-03-01,24:00,25:00")
+    == `2: expected a sunrise from 00:00 to 23:59, but found "24:00"`
+  expect mistake_in("{headings}2027-03-01,06:00,48:00")
+    == `2: expected a sunset from 00:00 to 47:59, but found "48:00"`
+  expect mistake_in("{headings}2027-03-01,06:00,")
+    == "2: expected a sunset from 00:00 to 47:59, but found nothing"
+}
+
+test "a sunset has to be after its sunrise" {
+  sunset = each("07:00", "6:30", "00:10")
+  expect mistake_in("{headings}2027-03-01,07:00,{sunset}")
+    == "2: expected a sunset after sunrise (write 18:30 for 6:30 pm, and 24:10 for ten past "
+      + "midnight), but found \"{sunset}\""
+}
+
+test "a table needs its headings, a day and whole rows" {
+  expect mistake_in(each("", "2027-03-01,06:00,18:00"))
+    == `0: the table's first row has no "date" heading`
+  expect mistake_in("date,sunrise\n") == `0: the table's first row has no "sunset" heading`
+  expect mistake_in(headings) == "0: the table has no days"
+  expect mistake_in("{headings}2027-03-01,06:00")
+    == "2: a row has a different number of cells than the header"
+}
