@@ -8,6 +8,8 @@
   to fall inside it.
 - **Is a ramp of no time a jump that somebody asked for?** We say yes. Every rule has to state its
   ramp, so the only way to get a jump is to write `over 0m`.
+- **What happens on a day with no sunrise or no sunset?** The table says `none`, and the rules tied
+  to that event don't start that day.
 
 ## Rules that must always hold
 

@@ -33,7 +33,7 @@ fn read_plan(options: Options) -> Plan {
   sun_text = read_file(options.sun_table)
   rules = schedule.parse(schedule_text) catch e { fail mistake_in(options.schedule, e) }
   sun = sun_table.parse(sun_text) catch e { fail mistake_in(options.sun_table, e) }
-  Plan.new(rules, sun)
+  Plan.new(rules, sun) catch e { fail mistake_in(options.schedule, e) }
 }
 
 fn run(options: Options) {

@@ -49,6 +49,18 @@ test "a mistake is reported with its file and line, and no setpoints" with scena
   })
 }
 
+test "no setpoint is made up for a table that begins with no rule in force" with scenarios {
+  with_tool(() => {
+    write_file("rules", "at sunrise ramp to 20 over 1h\n")
+    write_file("sun", "date,sunrise,sunset\n2027-01-14,none,none\n2027-01-15,11:35,12:15\n")
+    expect run_command("rules sun") == CommandResult {
+      exit_code: 1,
+      stderr: "setpoints: rules: no rule starts on 2027-01-14, so there's no setpoint to begin with. "
+        + "Add a rule with a clock time, or begin the table earlier\n",
+    }
+  })
+}
+
 test "a file that can't be read, or a wrong command line, exits with 2" with scenarios {
   with_tool(() => {
     expect run_command("rules x")

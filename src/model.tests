@@ -14,16 +14,26 @@ fn Minutes.count(self) -> Int { @blocks * 180 + @nudge }
 type Anchor = clock | before_sunrise | after_sunrise | before_sunset | after_sunset
 type Hundredths = Int where -99_999 <= it <= 99_999
 data Rule { anchor: Anchor, time: Minutes, target: Hundredths, ramp: Minutes }
-data Day { dawn: Minutes, daylight: Minutes }
+data Day { dawn: Minutes, daylight: Minutes, lacks: Lack? }
+type Lack = sunrise | sunset | both
 type Rules = List<Rule> where 1 <= it.size <= 5
 type Days = List<Day> where 1 <= it.size <= 3
 
-fn Day.sunrise(self) -> Int { @dawn.count() }
-fn Day.sunset(self) -> Int { @dawn.count() + 180 + @daylight.count() }
+fn Day.sunrise(self) -> Int? {
+  if @lacks is some(:sunrise | :both) { none } else { @dawn.count() }
+}
+
+fn Day.sunset(self) -> Int? {
+  if @lacks is some(:sunset | :both) { none } else { @dawn.count() + 180 + @daylight.count() }
+}
 
 const dates: [Str; 3] = ["2027-12-30", "2027-12-31", "2028-01-01"]
 
 fn clock_text(minutes: Int) -> Text { "{(minutes / 60).zero_pad(2)}:{(minutes % 60).zero_pad(2)}" }
+
+fn sun_text(time: Int?) -> Text {
+  if time is some(minutes) { clock_text(minutes) } else { "none" }
+}
 
 fn degrees_text(hundredths: Int) -> Text {
   sign = if hundredths < 0 { "-" } else { "" }
@@ -45,20 +55,20 @@ fn Rule.source(self) -> Text {
 fn table_source(days: [Day]) -> Text {
   var text = "date,sunrise,sunset\n"
   for index, day in days {
-    text.add("{dates[index]},{clock_text(day.sunrise())},{clock_text(day.sunset())}\n")
+    text.add("{dates[index]},{sun_text(day.sunrise())},{sun_text(day.sunset())}\n")
   }
 
   text
 }
 
 // Minutes after the day's midnight.
-fn Rule.due_on(self, day: Day) -> Int {
+fn Rule.due_on(self, day: Day) -> Int? {
   match @anchor {
     :clock => @time.count()
-    :before_sunrise => day.sunrise() - @time.count()
-    :after_sunrise => day.sunrise() + @time.count()
-    :before_sunset => day.sunset() - @time.count()
-    :after_sunset => day.sunset() + @time.count()
+    :before_sunrise => (try day.sunrise()) - @time.count()
+    :after_sunrise => (try day.sunrise()) + @time.count()
+    :before_sunset => (try day.sunset()) - @time.count()
+    :after_sunset => (try day.sunset()) + @time.count()
   }
 }
 
@@ -75,7 +85,7 @@ fn rule_due(rules: [Rule], days: [Day], now: Int) -> Rule? {
         days[index]
       }
 
-      if index * 1440 + rule.due_on(day) == now { return rule }
+      if rule.due_on(day) == now - index * 1440 { return rule }
     }
   }
 
@@ -117,6 +127,11 @@ test "every minute matches the model" (rules: Rules, days: Days) with scenarios 
     write_file("rules", rules.map(rule => rule.source()).join(""))
     write_file("sun", table_source(days))
     outcome = run_command("rules sun")
+    if expected.size < 1 + days.size * 1440 {  // The model had no rule in force at first.
+      expect outcome.exit_code == 1 and outcome.stdout == ""
+      return
+    }
+
     expect outcome.exit_code == 0 and outcome.stderr == ""
 
     rows = outcome.stdout.lines()

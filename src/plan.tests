@@ -68,6 +68,16 @@ test "a tie between two days' rules goes to the last line" {
   expect plan.on_day(2, ["01:00"]) == "12.00"
 }
 
+test "a rule doesn't start on a day that lacks its sunrise" {
+  plan = plan_for(
+    ["at sunrise ramp to 20 over 0m", "at 18:00 ramp to 15 over 0m"],
+    ["2027-11-26,11:05,11:55", "2027-11-27,none,none"],
+  )
+
+  expect plan.on_day(1, ["12:00"]) == "20.00"
+  expect plan.on_day(2, ["12:00"]) == "15.00"
+}
+
 test "a table may be at either end of the calendar" {
   plan = plan_for(
     ["at sunset ramp to 16 over 1h"],

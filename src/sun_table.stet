@@ -8,7 +8,8 @@ import ./reading { Mistake, parse_time, unexpected }
 // the next midnight, which the table writes as 24:03.
 pub type SunTime = Int where 0 <= it < 2 * minutes_per_day
 
-pub data SunDay { sunrise: SunTime, sunset: SunTime }
+// Near the poles, a day may have no sunrise or no sunset.
+pub data SunDay { sunrise: SunTime?, sunset: SunTime? }
 
 // `days` are consecutive, and begin on `first`.
 pub data SunTable { first: time.Date, days: List<SunDay> } where days.size > 0
@@ -64,7 +65,7 @@ fn read_day(reader: csv.Reader) -> SunDay {
   sunset = read_time(reader, "sunset", 2 * minutes_per_day)
 
   // We don't guess, since this could as well be swapped columns or a 12-hour clock.
-  if sunset <= sunrise {
+  if sunrise is some(rises) and sunset is some(sets) and sets <= rises {
     wanted = "a sunset after sunrise (write 18:30 for 6:30 pm, and 24:10 for ten past midnight)"
     fail unexpected(reader.line, wanted, cell(reader, "sunset"))
   }
@@ -72,10 +73,11 @@ fn read_day(reader: csv.Reader) -> SunDay {
   SunDay { sunrise, sunset }
 }
 
-fn read_time(reader: csv.Reader, column: Str, end: Int) -> SunTime {
+fn read_time(reader: csv.Reader, column: Str, end: Int) -> SunTime? {
   require end <= 2 * minutes_per_day
 
   text = cell(reader, column)
+  if text == "none" { return none }
   if parse_time(text) is some(minutes) and minutes < end { return minutes }
-  fail unexpected(reader.line, "a {column} from 00:00 to {end / 60 - 1}:59", text)
+  fail unexpected(reader.line, "a {column} from 00:00 to {end / 60 - 1}:59, or none", text)
 }

@@ -25,6 +25,11 @@ test "the sun may set after midnight" {
   expect parse("{headings}2027-06-21,02:55,24:03").days == [SunDay { sunrise: 175, sunset: 1443 }]
 }
 
+test "a day may have no sunrise or no sunset" {
+  expect parse("{headings}2027-05-18,01:05,none\n2027-05-19,none,none").days
+    == [SunDay { sunrise: 65, sunset: none }, SunDay { sunrise: none, sunset: none }]
+}
+
 test "a day that's missing, repeated or out of order is refused" {
   date = each("2027-03-04", "2027-03-02", "2027-03-01")
   expect mistake_in("{headings}2027-03-02,06:00,18:00\n{date},06:00,18:00")
@@ -35,11 +40,11 @@ test "a bad cell is refused" {
   expect mistake_in("{headings}2027-02-29,06:00,18:00")
     == `2: expected a date such as 2027-03-01, but found "2027-02-29"`
   expect mistake_in("{headings}2027-03-01,24:00,25:00")
-    == `2: expected a sunrise from 00:00 to 23:59, but found "24:00"`
+    == `2: expected a sunrise from 00:00 to 23:59, or none, but found "24:00"`
   expect mistake_in("{headings}2027-03-01,06:00,48:00")
-    == `2: expected a sunset from 00:00 to 47:59, but found "48:00"`
+    == `2: expected a sunset from 00:00 to 47:59, or none, but found "48:00"`
   expect mistake_in("{headings}2027-03-01,06:00,")
-    == "2: expected a sunset from 00:00 to 47:59, but found nothing"
+    == "2: expected a sunset from 00:00 to 47:59, or none, but found nothing"
 }
 
 test "a sunset has to be after its sunrise" {
