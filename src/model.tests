@@ -120,8 +120,7 @@ fn expected_rows(rules: [Rule], days: [Day]) -> List<Text> {
   rows
 }
 
-test "every minute matches the model" (rules: Rules, days: Days) with scenarios {
-  set_time_limit(120s)
+fn expect_same_as_model(rules: [Rule], days: [Day]) {
   expected = expected_rows(rules, days)
   scenarios.run(main.main, autostart: false, () => {
     write_file("rules", rules.map(rule => rule.source()).join(""))
@@ -138,4 +137,26 @@ test "every minute matches the model" (rules: Rules, days: Days) with scenarios 
     expect rows.size == expected.size
     for index, row in rows { expect row == expected[index] }
   })
+}
+
+test "every minute matches the model" (rules: Rules, days: Days) with scenarios {
+  set_time_limit(120s)
+  expect_same_as_model(rules, days)
+}
+
+fn blocks(count: Block) -> Minutes { Minutes { blocks: count, nudge: 0 } }
+
+// Generated schedules seldom tie, or leave every ramp unfinished. Many of these pairs do.
+test "each pair of anchors matches the model" with scenarios {
+  set_time_limit(120s)
+  first = Rule { anchor: each(Anchor.all), time: blocks(each(2, 4)), target: 1000, ramp: blocks(7) }
+  second = Rule {
+    anchor: each(Anchor.all),
+    time: blocks(2),
+    target: 9000,
+    ramp: blocks(each(0, 7)),
+  }
+
+  days = [1, 2, 3].map(dawn => Day { dawn: blocks(dawn), daylight: blocks(3), lacks: none })
+  expect_same_as_model([first, second], days)
 }
