@@ -10,6 +10,9 @@
   ramp, so the only way to get a jump is to write `over 0m`.
 - **What happens on a day with no sunrise or no sunset?** The table says `none`, and the rules tied
   to that event don't start that day.
+- **What about daylight saving?** A clock that skips an hour would skip part of a ramp, which is a
+  jump. So a schedule may name its time zone, and ramps then run on real minutes. One that doesn't
+  is taken to be on a clock that never changes.
 
 ## Rules that must always hold
 

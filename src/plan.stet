@@ -1,14 +1,19 @@
 // Lays a schedule over the days of a sun table.
-import time
 import ./curve { Curve }
 import ./firing { Firing }
 import ./ramp { Minute, minutes_per_day }
 import ./reading { Mistake }
-import ./schedule { Anchor, Schedule }
+import ./schedule { Rule, Schedule }
 import ./sun_table { SunDay, SunTable }
+import ./wall_clock { Reading, WallClock }
 
 // The curve has a setpoint for each minute in `start..end`, which are the table's days.
-pub type Plan { pub readonly start: Minute, pub readonly end: Minute, pub readonly curve: Curve }
+pub type Plan {
+  pub readonly start: Minute,
+  pub readonly end: Minute,
+  pub readonly curve: Curve,
+  pub readonly clock: WallClock,
+}
   claim @curve.has_begun(@start)
 
 // Rules also fire for this many days on each side of the table, with the nearest row's sun times.
@@ -17,16 +22,16 @@ pub type Plan { pub readonly start: Minute, pub readonly end: Minute, pub readon
 const margin_days = 7
 
 pub fn Plan.new(schedule: Schedule, sun: SunTable) -> Plan {
+  clock = schedule.clock
+  first_day = sun.first.day_number()
   var firings = List<Firing>()
   for row in -margin_days..sun.days.size + margin_days {
     day = sun.days[row.clamp(0, sun.days.size - 1)]
-    for rule in schedule.rules {
-      minute = falls_at(rule.anchor, midnight(sun.first, row), day) else continue
-      firings.push(Firing { minute, line: rule.line, target: rule.target, ramp: rule.ramp })
-    }
+    firings.append(schedule.rules.filter_map(rule => firing_of(rule, clock, first_day + row, day)))
   }
 
-  start = midnight(sun.first, 0)
+  start = clock.reaches(reading_on(first_day, 0))
+  end = clock.reaches(reading_on(first_day + sun.days.size, 0))
   curve = Curve.new(firings)
   if not curve.has_begun(start) {
     message = "no rule starts on {sun.first}, so there's no setpoint to begin with. "
@@ -34,19 +39,31 @@ pub fn Plan.new(schedule: Schedule, sun: SunTable) -> Plan {
     fail Mistake { line: none, message }
   }
 
-  Plan { start, end: midnight(sun.first, sun.days.size), curve }
+  Plan { start, end, curve, clock }
 }
 
-fn midnight(date: time.Date, days_later: Int) -> Minute {
-  (date.day_number() + days_later) * minutes_per_day
+fn reading_on(day_number: Int, minutes: Int) -> Reading {
+  Reading { minutes: day_number * minutes_per_day + minutes }
 }
 
-// An offset can carry an anchor into the day before or the day after. Returns none if the day
-// doesn't have the sunrise or sunset that it's tied to.
-fn falls_at(anchor: Anchor, day_start: Minute, day: SunDay) -> Minute? {
-  match anchor {
-    :clock(minutes) => day_start + minutes
-    :sun(:sunrise, offset) => day_start + (try day.sunrise) + offset
-    :sun(:sunset, offset) => day_start + (try day.sunset) + offset
+// Returns none if the day doesn't have the sunrise or sunset that the rule is tied to.
+fn firing_of(rule: Rule, clock: WallClock, day_number: Int, day: SunDay) -> Firing? {
+  match rule.anchor {
+    :clock(time) => {
+      due = reading_on(day_number, time)
+      minute = clock.reaches(due)
+      delay = clock.reading_at(minute).minutes - due.minutes
+      Firing { minute, line: rule.line, target: rule.target, ramp: rule.ramp, delay }
+    }
+    :sun(event, offset) => {
+      time = try match event {
+        :sunrise => day.sunrise
+        :sunset => day.sunset
+      }
+
+      // The offset is in real minutes, and can carry the rule into the day before or after.
+      minute = clock.reaches(reading_on(day_number, time)) + offset
+      Firing { minute, line: rule.line, target: rule.target, ramp: rule.ramp }
+    }
   }
 }

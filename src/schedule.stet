@@ -1,26 +1,34 @@
-// The schedule language. Each line is blank or a rule, and `#` begins a comment.
+// The schedule language. Each line is blank, a rule or the zone, and `#` begins a comment.
 //
+//   zone   = "timezone" name
 //   rule   = "at" anchor "ramp" "to" temperature "over" span
 //   anchor = H:MM | ("sunrise" | "sunset") [("+" | "-") span]
 //   span   = 45m | 2h | 1h30m
 import scan
 import ./ramp { Degrees, Span, Temperature, minutes_per_day }
 import ./reading { Mistake, parse_time, unexpected }
+import ./wall_clock { WallClock }
 
 pub type SunEvent = sunrise | sunset
 pub type ClockTime = Int where 0 <= it < minutes_per_day
 pub type Offset = Int where -minutes_per_day <= it <= minutes_per_day
 pub type Anchor = clock(ClockTime) | sun(SunEvent, Offset)
 pub data Rule { line: Size, anchor: Anchor, target: Temperature, ramp: Span }
-pub data Schedule { rules: List<Rule> }
+pub data Schedule { rules: List<Rule>, clock: WallClock }
 
 pub fn parse(text: Str) -> Schedule {
-  var rules = List<Rule>()
+  var rules = List<Rule>(), clock = WallClock.steady
   for index, source in text.trim_prefix("\u{feff}").lines() {
     (code, _) = source.cut('#')
     if code.is_blank() { continue }
     var line = Line { number: index + 1, scanner: scan.new(code) }
-    rules.push(line.rule())
+    match line.word() {
+      "at" => rules.push(line.rule())
+      "timezone" if clock is :steady => clock = line.zone()
+      "timezone" => fail Mistake { line: line.number, message: "the timezone was already given" }
+      other => fail unexpected(line.number, `"at" or "timezone"`, other)
+    }
+
     line.end()
   }
 
@@ -28,7 +36,7 @@ pub fn parse(text: Str) -> Schedule {
     fail Mistake { line: none, message: "the schedule has no rules" }
   }
 
-  Schedule { rules }
+  Schedule { rules, clock }
 }
 
 // The part of a line that's still to be read.
@@ -53,8 +61,12 @@ fn Line.end(edit self) {
   if not word.is_empty() { fail unexpected(@number, "the end of the line", word) }
 }
 
+fn Line.zone(edit self) -> WallClock {
+  word = @word()
+  WallClock.named(word) else fail unexpected(@number, "a zone such as Europe/Amsterdam", word)
+}
+
 fn Line.rule(edit self) -> Rule {
-  @keyword("at")
   anchor = @anchor()
   @keyword("ramp")
   @keyword("to")

@@ -30,7 +30,8 @@ test "the ends of each range are allowed" {
 }
 
 test "a mistake in a rule's wording says what was expected" {
-  expect mistake_in("\n06:00 ramp to 18 over 1h") == `2: expected "at", but found "06:00"`
+  expect mistake_in("\n06:00 ramp to 18 over 1h")
+    == `2: expected "at" or "timezone", but found "06:00"`
   expect mistake_in("at sunrise 1h ramp to 18 over 1h") == `1: expected "ramp", but found "1h"`
   expect mistake_in("at 06:00 ramp 18 over 1h") == `1: expected "to", but found "18"`
   expect mistake_in("at 06:00 ramp to 18") == `1: expected "over", but found nothing`
@@ -61,6 +62,15 @@ test "a bad duration is refused, as a ramp or as an offset" {
   rule = each("at 06:00 ramp to 18 over {word}", "at sunset + {word} ramp to 18 over 1h")
   expect mistake_in(rule)
     == "1: expected a duration up to 24h, such as 45m or 1h30m, but found \"{word}\""
+}
+
+test "a schedule may name one time zone, on any line" {
+  rule = "at 06:00 ramp to 18 over 1h"
+  expect parse(rule).clock is :steady
+  expect parse("{rule}\ntimezone Etc/GMT-3").clock.offset_at(0) == 180
+  expect mistake_in("timezone Amsterdam\n{rule}")
+    == `1: expected a zone such as Europe/Amsterdam, but found "Amsterdam"`
+  expect mistake_in("timezone UTC\ntimezone UTC\n{rule}") == "2: the timezone was already given"
 }
 
 test "a schedule needs a rule" {
