@@ -21,6 +21,15 @@
 2. Each rule starts when its anchor really falls that day, wherever I wrote it in the schedule.
 3. A ramp that's left alone goes straight to my target, gets there on time and stays there.
 4. The setpoint is never hotter than my hottest target, or colder than my coldest.
-5. When rules start in the same minute, the one that I wrote last wins, and the others do nothing.
+5. When rules are due in the same minute, the one that I wrote last wins, and the others do nothing.
 6. Every minute of every day in my table gets exactly one setpoint, in order.
 7. If my schedule or my table has a mistake, I'm told where, and get no setpoints at all.
+
+## Other rules
+
+- Only the first mistake is reported, and the schedule is checked before the table.
+- Both files are UTF-8, and may have a byte-order mark and CR LF line ends.
+- The schedule's words and the table's `none` are lower case. The table's headings may be any case.
+- A sunset at or before its row's sunrise is a mistake, and isn't taken to mean the next day.
+- A temperature with more than two decimals is a mistake, and isn't rounded.
+- A setpoint that's exactly between two hundredths is rounded to the warmer one.
