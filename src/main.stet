@@ -39,6 +39,7 @@ fn read_plan(options: Options) -> Plan {
 fn run(options: Options) {
   // No setpoint is printed until both files have been read and accepted.
   claim before io.with_stdout(_) { read_plan returned _ }
+  claim never uses Stdout except [io.with_stdout]
 
   plan = read_plan(options)
   io.with_stdout(write => report.write_rows(plan, write)) catch e {
