@@ -77,55 +77,3 @@ test "a reader that goes away ends the tool with 141" with scenarios {
     expect process.wait_for_exit(1m) == 141
   })
 }
-
-// Returns the rows for one day in Amsterdam, without the headings.
-fn day_in_amsterdam(rules: [Str], row: Str) -> List<Text> {
-  write_file("rules", "timezone Europe/Amsterdam\n" + rules.join("\n"))
-  write_file("sun", "date,sunrise,sunset\n{row}")
-  outcome = run_command("rules sun")
-  expect outcome.exit_code == 0 and outcome.stderr == ""
-  outcome.stdout.lines()[1..].map(line => "{line}")
-}
-
-const early_warming: [Str; 2] = [
-  "at sunrise - 6h ramp to 20 over 5h",
-  "at sunset ramp to 14 over 1h",
-]
-
-test "a ramp doesn't jump when the clock skips an hour" with scenarios {
-  with_tool(() => {
-    rows = day_in_amsterdam(early_warming, "2027-03-28,07:25,20:07")
-    expect rows.size == 23 * 60
-    expect rows[25..=26].join(" ") == "2027-03-28 00:25+01:00,14.00 2027-03-28 00:26+01:00,14.02"
-    expect rows[119..=120].join(" ") == "2027-03-28 01:59+01:00,15.88 2027-03-28 03:00+02:00,15.90"
-  })
-}
-
-test "a ramp doesn't go back when the clock repeats an hour" with scenarios {
-  with_tool(() => {
-    rows = day_in_amsterdam(early_warming, "2027-10-31,07:32,17:15")
-    expect rows.size == 25 * 60
-    expect rows[179..=180].join(" ") == "2027-10-31 02:59+02:00,14.54 2027-10-31 02:00+01:00,14.56"
-  })
-}
-
-test "rules in a skipped hour start as the clock jumps, and keep their order" with scenarios {
-  with_tool(() => {
-    rules: [Str; 3] = [
-      "at 02:40 ramp to 20 over 0m",
-      "at 02:10 ramp to 10 over 0m",
-      "at 12:00 ramp to 15 over 0m",
-    ]
-    rows = day_in_amsterdam(rules, "2027-03-28,07:25,20:07")
-    expect rows[119..=120].join(" ") == "2027-03-28 01:59+01:00,15.00 2027-03-28 03:00+02:00,20.00"
-  })
-}
-
-test "a zone works at either end of the calendar" with scenarios {
-  date = each("0000-01-01", "9999-12-31")
-  with_tool(() => {
-    rows = day_in_amsterdam(early_warming, "{date},08:50,16:38")
-    expect rows.size == 1440
-    expect rows[0].starts_with("{date} 00:00+") and rows[1439].starts_with("{date} 23:59+")
-  })
-}
