@@ -22,6 +22,7 @@
 3. A ramp that's left alone goes straight to my target, gets there on time and stays there.
 4. The setpoint is never hotter than my hottest target, or colder than my coldest.
 5. When rules are due in the same minute, the one that I wrote last wins, and the others do nothing.
+   If they only share it because the clock jumped, the one with the latest time wins.
 6. Every minute of every day in my table gets exactly one setpoint, in order.
 7. If my schedule or my table has a mistake, I'm told where, and get no setpoints at all.
 
@@ -33,3 +34,5 @@
 - A sunset at or before its row's sunrise is a mistake, and isn't taken to mean the next day.
 - A temperature with more than two decimals is a mistake, and isn't rounded.
 - A setpoint that's exactly between two hundredths is rounded to the warmer one.
+- A sunrise or sunset at a time that the clock skips is taken to fall as it jumps, and one at a time
+  that it repeats to fall the first time. Offsets count from there.

@@ -114,3 +114,13 @@ test "rules keep to the clock and the sun on the days around a change" with scen
     "2027-03-29 18:00+02:00,14.00",
   ]
 }
+
+test "a rule at a skipped sunrise keeps its place among the other skipped rules" with scenarios {
+  (sunrise, winner) = each(("02:10", "20.00"), ("02:50", "10.00"))
+  sun = "at sunrise ramp to 10 over 0m"
+  clock = "at 02:40 ramp to 20 over 0m"
+  (first, second) = each((sun, clock), (clock, sun))
+  rules: [Str; 3] = [first, second, "at 12:00 ramp to 15 over 0m"]
+  rows = day_in_amsterdam(rules, "2027-03-28,{sunrise},20:07")
+  expect moves(rows) == ["2027-03-28 03:00+02:00,{winner}", "2027-03-28 12:00+02:00,15.00"]
+}

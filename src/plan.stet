@@ -48,22 +48,17 @@ fn reading_on(day_number: Int, minutes: Int) -> Reading {
 
 // Returns none if the day doesn't have the sunrise or sunset that the rule is tied to.
 fn firing_of(rule: Rule, clock: WallClock, day_number: Int, day: SunDay) -> Firing? {
-  match rule.anchor {
-    :clock(time) => {
-      due = reading_on(day_number, time)
-      minute = clock.reaches(due)
-      delay = clock.reading_at(minute).minutes - due.minutes
-      Firing { minute, line: rule.line, target: rule.target, ramp: rule.ramp, delay }
-    }
-    :sun(event, offset) => {
-      time = try match event {
-        :sunrise => day.sunrise
-        :sunset => day.sunset
-      }
-
-      // The offset is in real minutes, and can carry the rule into the day before or after.
-      minute = clock.reaches(reading_on(day_number, time)) + offset
-      Firing { minute, line: rule.line, target: rule.target, ramp: rule.ramp }
-    }
+  (time, offset): (Int, Int) = match rule.anchor {
+    :clock(time) => (time, 0)
+    :sun(:sunrise, offset) => (try day.sunrise, offset)
+    :sun(:sunset, offset) => (try day.sunset, offset)
   }
+
+  due = reading_on(day_number, time)
+  reached = clock.reaches(due)
+
+  // An offset is in real minutes, so it never lands on a skipped time. It can carry the rule into
+  // the day before or after.
+  delay = if offset == 0 { clock.reading_at(reached).minutes - due.minutes } else { 0 }
+  Firing { minute: reached + offset, line: rule.line, target: rule.target, ramp: rule.ramp, delay }
 }
