@@ -34,5 +34,7 @@
 - A sunset at or before its row's sunrise is a mistake, and isn't taken to mean the next day.
 - A temperature with more than two decimals is a mistake, and isn't rounded.
 - A setpoint that's exactly between two hundredths is rounded to the warmer one.
+- The rows are an unbroken run of real minutes. If the clock goes back across the table's first or
+  last midnight, as Newfoundland's did until 2010, that takes in some rows of the date beyond it.
 - A sunrise or sunset at a time that the clock skips is taken to fall as it jumps, and one at a time
   that it repeats to fall the first time. Offsets count from there.

@@ -124,3 +124,12 @@ test "a rule at a skipped sunrise keeps its place among the other skipped rules"
   rows = day_in_amsterdam(rules, "2027-03-28,{sunrise},20:07")
   expect moves(rows) == ["2027-03-28 03:00+02:00,{winner}", "2027-03-28 12:00+02:00,15.00"]
 }
+
+test "the last day keeps its minutes when the clock goes back across midnight" with scenarios {
+  rules: [Str; 1] = ["at 12:00 ramp to 15 over 0m"]
+  rows = rows_in("America/St_Johns", rules, ["2010-11-06,07:50,17:36"])
+  expect rows.size == 25 * 60
+  expect rows[1439..=1441].join(" ")
+    == "2010-11-06 23:59-02:30,15.00 2010-11-07 00:00-02:30,15.00 2010-11-06 23:01-03:30,15.00"
+  expect rows[1499] == "2010-11-06 23:59-03:30,15.00"
+}

@@ -31,7 +31,7 @@ pub fn Plan.new(schedule: Schedule, sun: SunTable) -> Plan {
   }
 
   start = clock.reaches(reading_on(first_day, 0))
-  end = clock.reaches(reading_on(first_day + sun.days.size, 0))
+  end = clock.passes(reading_on(first_day + sun.days.size, 0))
   curve = Curve.new(firings)
   if not curve.has_begun(start) {
     message = "no rule starts on {sun.first}, so there's no setpoint to begin with. "

@@ -12,6 +12,9 @@ pub type WallClock = steady | zoned(zone.Zone)
 
 pub fn WallClock.named(name: Str) -> WallClock? { :zoned(try tzdata.load(name)) }
 
+// The furthest from UTC, in minutes, that `zone.OffsetSeconds` lets any zone be.
+const widest_offset = 10_200
+
 fn moment(minute: Minute) -> Moment { Moment.from_seconds(minute * 60) }
 
 // Returns how many minutes the clock is ahead of UTC. Before 1972 some zones had seconds in their
@@ -40,4 +43,14 @@ pub fn WallClock.reaches(self, reading: Reading) -> Minute {
     since = change.seconds().ceil_div(60)
     if minute < since { return minute }
   }
+}
+
+// Returns the minute from which the clock never again shows a time before `reading`. That's when it
+// reaches `reading`, unless it then goes back across it.
+pub fn WallClock.passes(self, reading: Reading) -> Minute {
+  if self is :steady { return reading.minutes }
+
+  var minute: Minute = reading.minutes + widest_offset
+  while @reading_at(minute - 1).minutes >= reading.minutes { minute -= 1 }
+  minute
 }
