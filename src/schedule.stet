@@ -19,6 +19,12 @@ pub data Schedule { rules: List<Rule>, clock: WallClock }
 pub fn parse(text: Str) -> Schedule {
   var rules = List<Rule>(), clock = WallClock.steady
   for index, source in text.trim_prefix("\u{feff}").lines() {
+    // An editor may show this as two lines, and a comment on the first would swallow the second.
+    if source.trim().has('\r') {
+      message = "expected lines that end in LF or CR LF, but found CR alone"
+      fail Mistake { line: index + 1, message }
+    }
+
     (code, _) = source.cut('#')
     if code.is_blank() { continue }
     var line = Line { number: index + 1, scanner: scan.new(code) }

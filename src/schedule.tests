@@ -76,3 +76,8 @@ test "a schedule may name one time zone, on any line" {
 test "a schedule needs a rule" {
   expect mistake_in(each("", "# nothing yet\n")) == "0: the schedule has no rules"
 }
+
+test "a comment can't hide the rules after a line that ends in CR alone" {
+  expect mistake_in("\nat 06:00 ramp to 20 over 1h # day\rat 18:00 ramp to 14 over 1h\r")
+    == "2: expected lines that end in LF or CR LF, but found CR alone"
+}
