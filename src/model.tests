@@ -1,33 +1,60 @@
 // Compares the whole output with a slow model that's written from the README's words. The model
-// walks through the minutes and asks at each one which rules are due. It shares no code with the
-// program.
+// watches the clock to see when each rule is due, and then walks through the minutes. It shares no
+// code with the program, and has its own list of clock changes.
+import time as calendar
 import server/scenarios { run_command, write_file }
 import ./main
 
-// Times are mostly on a coarse grid, so that ties and interruptions are common.
-type Block = Int where 0 <= it <= 7
-type Nudge = Int where 0 <= it <= 1
-data Minutes { blocks: Block, nudge: Nudge }
-
-fn Minutes.count(self) -> Int { @blocks * 180 + @nudge }
-
 type Anchor = clock | before_sunrise | after_sunrise | before_sunset | after_sunset
 type Hundredths = Int where -99_999 <= it <= 99_999
-data Rule { anchor: Anchor, time: Minutes, target: Hundredths, ramp: Minutes }
-data Day { dawn: Minutes, daylight: Minutes, lacks: Lack? }
-type Lack = sunrise | sunset | both
-type Rules = List<Rule> where 1 <= it.size <= 5
-type Days = List<Day> where 1 <= it.size <= 3
+data Rule { anchor: Anchor, time: Int, target: Hundredths, ramp: Int }
+data Day { sunrise: Int?, sunset: Int? }
 
-fn Day.sunrise(self) -> Int? {
-  if @lacks is some(:sunrise | :both) { none } else { @dawn.count() }
+// As it's about to show `time` on `date`, the clock moves by `shift`. Until then, it's `offset`
+// ahead of UTC. All three are in minutes.
+table Change         | zone: Str             | date: Str    | time: Int | offset: Int | shift: Int {
+  spring             | "Europe/Amsterdam"    | "2027-03-28" | 120       | 60          | 60
+  autumn             | "Europe/Amsterdam"    | "2027-10-31" | 180       | 120         | -60
+  skips_midnight     | "America/Santiago"    | "2027-09-05" | 0         | -240        | 60
+  repeats_midnight   | "America/Havana"      | "2027-11-07" | 60        | -240        | -60
+  skips_last_hour    | "America/Nuuk"        | "2027-03-27" | 1380      | -120        | 60
+  repeats_last_hour  | "America/Santiago"    | "2027-04-04" | 0         | -180        | -60
+  skips_half_hour    | "Australia/Lord_Howe" | "2027-10-03" | 120       | 630         | 30
+  back_over_midnight | "America/St_Johns"    | "2010-11-07" | 1         | -150        | -60
+  skips_a_day        | "Pacific/Apia"        | "2011-12-30" | 0         | -600        | 1440
 }
 
-fn Day.sunset(self) -> Int? {
-  if @lacks is some(:sunset | :both) { none } else { @dawn.count() + 180 + @daylight.count() }
+// `row` is the table's row for the date of the change, and may be outside the table.
+type Clock = steady | changing(Change, row: Int)
+
+// Both `now` and the result count from the table's first midnight, by the clock before its change.
+fn Clock.shows(self, now: Int) -> Int {
+  :changing(change, row) = self else return now
+  if now < row * 1440 + change.time { now } else { now + change.shift }
 }
 
-const dates: [Str; 3] = ["2027-12-30", "2027-12-31", "2028-01-01"]
+fn Clock.date(self, index: Int) -> Text {
+  (date, row) = match self {
+    :steady => ("2027-12-30", 0)
+    :changing(change, row) => (change.date, row)
+  }
+
+  "{calendar.Date.parse(date)?.plus_days(index - row) else panic("that's a date")}"
+}
+
+fn Clock.label(self, now: Int) -> Text {
+  shown = @shows(now)
+  local = "{@date(shown.floor_div(1440))} {clock_text(shown.floor_mod(1440))}"
+  :changing(change, _) = self else return local
+  offset = change.offset + shown - now
+  if offset < 0 { "{local}-{clock_text(-offset)}" } else { "{local}+{clock_text(offset)}" }
+}
+
+fn Clock.wait_for(self, time: Int) -> Int {
+  var now = time - 1440
+  while @shows(now) < time { now += 1 }
+  now
+}
 
 fn clock_text(minutes: Int) -> Text { "{(minutes / 60).zero_pad(2)}:{(minutes % 60).zero_pad(2)}" }
 
@@ -42,41 +69,49 @@ fn degrees_text(hundredths: Int) -> Text {
 
 fn Rule.source(self) -> Text {
   anchor = match @anchor {
-    :clock => clock_text(@time.count())
-    :before_sunrise => "sunrise - {@time.count()}m"
-    :after_sunrise => "sunrise + {@time.count()}m"
-    :before_sunset => "sunset - {@time.count()}m"
-    :after_sunset => "sunset + {@time.count()}m"
+    :clock => clock_text(@time)
+    :before_sunrise => "sunrise - {@time}m"
+    :after_sunrise => "sunrise + {@time}m"
+    :before_sunset => "sunset - {@time}m"
+    :after_sunset => "sunset + {@time}m"
   }
 
-  "at {anchor} ramp to {degrees_text(@target)} over {@ramp.count()}m\n"
+  "at {anchor} ramp to {degrees_text(@target)} over {@ramp}m\n"
 }
 
-fn table_source(days: [Day]) -> Text {
+fn schedule_source(rules: [Rule], clock: Clock) -> Text {
+  text = rules.map(rule => rule.source()).join("")
+  if clock is :changing(change, _) { "{text}timezone {change.zone}\n" } else { text }
+}
+
+fn table_source(days: [Day], clock: Clock) -> Text {
   var text = "date,sunrise,sunset\n"
   for index, day in days {
-    text.add("{dates[index]},{sun_text(day.sunrise())},{sun_text(day.sunset())}\n")
+    text.add("{clock.date(index)},{sun_text(day.sunrise)},{sun_text(day.sunset)}\n")
   }
 
   text
 }
 
-// Minutes after the day's midnight.
-fn Rule.due_on(self, day: Day) -> Int? {
+// A time of day to wait for, and the real minutes to add to it.
+fn Rule.due_on(self, day: Day) -> (Int, Int)? {
   match @anchor {
-    :clock => @time.count()
-    :before_sunrise => (try day.sunrise()) - @time.count()
-    :after_sunrise => (try day.sunrise()) + @time.count()
-    :before_sunset => (try day.sunset()) - @time.count()
-    :after_sunset => (try day.sunset()) + @time.count()
+    :clock => (@time, 0)
+    :before_sunrise => (try day.sunrise, -@time)
+    :after_sunrise => (try day.sunrise, @time)
+    :before_sunset => (try day.sunset, -@time)
+    :after_sunset => (try day.sunset, @time)
   }
 }
 
-// Returns the last rule that's due at `now`, which counts from the table's first midnight.
-fn rule_due(rules: [Rule], days: [Day], now: Int) -> Rule? {
-  today = now.floor_div(1440)
-  for rule in reverse rules {
-    for index in max(today - 2, -7)..=today + 1 {
+// `time` is what the clock shows as the rule starts, or else the skipped time that it was set for.
+data Start { rule: Rule, time: Int }
+
+// Returns the rule that wins each minute in which any is due.
+fn starts(rules: [Rule], days: [Day], clock: Clock) -> Map<Int, Start> {
+  var winners = Map<Int, Start>()
+  for rule in rules {
+    for index in -7..days.size + 3 {
       day = if index < 0 {
         days[0]
       } else if index >= days.size {
@@ -85,11 +120,15 @@ fn rule_due(rules: [Rule], days: [Day], now: Int) -> Rule? {
         days[index]
       }
 
-      if rule.due_on(day) == now - index * 1440 { return rule }
+      (time_of_day, offset) = rule.due_on(day) else continue
+      now = clock.wait_for(index * 1440 + time_of_day) + offset
+      time = if offset == 0 { index * 1440 + time_of_day } else { clock.shows(now) }
+      if winners.get(now) is some(other) and other.time > time { continue }
+      winners[now] = Start { rule, time }
     }
   }
 
-  none
+  winners
 }
 
 data Move { from: Int, to: Int, length: Int, elapsed: Int }
@@ -100,33 +139,37 @@ fn Move.value(self) -> Int {
   (exact + 0.5).floor().to_int() else panic("it's a temperature")
 }
 
-fn expected_rows(rules: [Rule], days: [Day]) -> List<Text> {
+// Returns none if no rule is in force when the table begins.
+fn expected_rows(rules: [Rule], days: [Day], clock: Clock) -> List<Text>? {
+  due = starts(rules, days, clock)
+  first = clock.wait_for(0)
+  var last = (days.size + 1) * 1440
+  while clock.shows(last) >= days.size * 1440 { last -= 1 }
+
   var rows: List<Text> = ["time,setpoint"]
   var current: Move? = none
-  for now in -8 * 1440..days.size * 1440 {
-    if rule_due(rules, days, now) is some(rule) {
+  for now in -9 * 1440..=max(first, last) {
+    if due.get(now) is some(Start { rule, .. }) {
       from = current.map(move => move.value()) else rule.target
-      current = Move { from, to: rule.target, length: rule.ramp.count(), elapsed: 0 }
+      current = Move { from, to: rule.target, length: rule.ramp, elapsed: 0 }
     }
 
+    if now == first and current is none { return none }
     edit move = current else continue
-    if now >= 0 {
-      rows.push("{dates[now / 1440]} {clock_text(now % 1440)},{degrees_text(move.value())}")
-    }
-
+    if first <= now <= last { rows.push("{clock.label(now)},{degrees_text(move.value())}") }
     move.elapsed += 1
   }
 
   rows
 }
 
-fn expect_same_as_model(rules: [Rule], days: [Day]) {
-  expected = expected_rows(rules, days)
+fn expect_same_as_model(rules: [Rule], days: [Day], clock: Clock) {
+  modeled = expected_rows(rules, days, clock)
   scenarios.run(main.main, autostart: false, () => {
-    write_file("rules", rules.map(rule => rule.source()).join(""))
-    write_file("sun", table_source(days))
+    write_file("rules", schedule_source(rules, clock))
+    write_file("sun", table_source(days, clock))
     outcome = run_command("rules sun")
-    if expected.size < 1 + days.size * 1440 {  // The model had no rule in force at first.
+    expected = modeled else {
       expect outcome.exit_code == 1 and outcome.stdout == ""
       return
     }
@@ -139,24 +182,96 @@ fn expect_same_as_model(rules: [Rule], days: [Day]) {
   })
 }
 
-test "every minute matches the model" (rules: Rules, days: Days) with scenarios {
-  set_time_limit(120s)
-  expect_same_as_model(rules, days)
+// Times are mostly on a coarse grid, so that ties and interruptions are common.
+type Block = Int where 0 <= it <= 7
+type Nudge = Int where 0 <= it <= 1
+data Minutes { blocks: Block, nudge: Nudge }
+
+fn Minutes.count(self) -> Int { @blocks * 180 + @nudge }
+
+data GridRule { anchor: Anchor, time: Minutes, target: Hundredths, ramp: Minutes }
+data GridDay { dawn: Minutes, daylight: Minutes, lacks: Lack? }
+type Lack = sunrise | sunset | both
+type GridRules = List<GridRule> where 1 <= it.size <= 5
+type GridDays = List<GridDay> where 1 <= it.size <= 3
+
+fn GridRule.rule(self) -> Rule {
+  Rule { anchor: @anchor, time: @time.count(), target: @target, ramp: @ramp.count() }
 }
 
-fn blocks(count: Block) -> Minutes { Minutes { blocks: count, nudge: 0 } }
+fn day_of(sunrise: Int, sunset: Int, lacks: Lack?) -> Day {
+  Day {
+    sunrise: if lacks is some(:sunrise | :both) { none } else { sunrise },
+    sunset: if lacks is some(:sunset | :both) { none } else { sunset },
+  }
+}
+
+fn GridDay.day(self) -> Day {
+  day_of(@dawn.count(), @dawn.count() + 180 + @daylight.count(), @lacks)
+}
+
+test "every minute matches the model" (rules: GridRules, days: GridDays) with scenarios {
+  set_time_limit(120s)
+  expect_same_as_model(rules.map(rule => rule.rule()), days.map(day => day.day()), :steady)
+}
 
 // Generated schedules seldom tie, or leave every ramp unfinished. Many of these pairs do.
 test "each pair of anchors matches the model" with scenarios {
   set_time_limit(120s)
-  first = Rule { anchor: each(Anchor.all), time: blocks(each(2, 4)), target: 1000, ramp: blocks(7) }
-  second = Rule {
-    anchor: each(Anchor.all),
-    time: blocks(2),
-    target: 9000,
-    ramp: blocks(each(0, 7)),
-  }
+  first = Rule { anchor: each(Anchor.all), time: each(360, 720), target: 1000, ramp: 1260 }
+  second = Rule { anchor: each(Anchor.all), time: 360, target: 9000, ramp: each(0, 1260) }
+  days = [180, 360, 540].map(dawn => Day { sunrise: dawn, sunset: dawn + 720 })
+  expect_same_as_model([first, second], days, :steady)
+}
 
-  days = [1, 2, 3].map(dawn => Day { dawn: blocks(dawn), daylight: blocks(3), lacks: none })
-  expect_same_as_model([first, second], days)
+// These times are within an hour and a half of the time of day at which the clock changes.
+type Step = Int where -6 <= it <= 6
+type Row = Int where -1 <= it <= 3
+data NearRule { anchor: Anchor, step: Step, is_day_away: Bool, target: Hundredths, ramp: Minutes }
+data NearDay { dawn: Step, dusk: Step, lacks: Lack? }
+type NearRules = List<NearRule> where 1 <= it.size <= 5
+type NearDays = List<NearDay> where 1 <= it.size <= 3
+
+fn Change.near(self, step: Step) -> Int { (@time + 15 * step).floor_mod(1440) }
+
+fn NearRule.rule(self, change: Change) -> Rule {
+  offset = if @is_day_away { 1440 - 15 * @step.abs() } else { 15 * @step.abs() }
+  time = if @anchor is :clock { change.near(@step) } else { offset }
+  Rule { anchor: @anchor, time, target: @target, ramp: @ramp.count() }
+}
+
+fn NearDay.day(self, change: Change) -> Day {
+  (sunrise, dusk) = (change.near(@dawn), change.near(@dusk))
+  day_of(sunrise, if dusk > sunrise { dusk } else { dusk + 1440 }, @lacks)
+}
+
+test "rules near a clock change match the model" (
+  change: Change,
+  row: Row,
+  rules: NearRules,
+  days: NearDays,
+) with scenarios {
+  set_time_limit(120s)
+  expect_same_as_model(
+    rules.map(rule => rule.rule(change)),
+    days.map(day => day.day(change)),
+    :changing(change, row),
+  )
+}
+
+// Where the clock skips, all but the last two of these are due as it jumps.
+test "each clock change matches the model, wherever it comes in the table" with scenarios {
+  set_time_limit(120s)
+  change = each(Change.all)
+  rules = [
+    Rule { anchor: :clock, time: change.near(1), target: 1000, ramp: 600 },
+    Rule { anchor: :clock, time: change.near(0), target: 2000, ramp: 0 },
+    Rule { anchor: :after_sunrise, time: 0, target: 3000, ramp: 1440 },
+    Rule { anchor: :before_sunset, time: 600, target: 4000, ramp: 45 },
+    Rule { anchor: :before_sunrise, time: 1440, target: 5000, ramp: 1440 },
+  ]
+
+  sunrise = change.near(each(0, 1))
+  days = [0, 1].map(late => Day { sunrise, sunset: sunrise + 540 + 120 * late })
+  expect_same_as_model(rules, days, :changing(change, each(-1..=2)))
 }
