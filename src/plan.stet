@@ -1,10 +1,11 @@
 // Lays a schedule over the days of a sun table.
 import ./curve { Curve }
+import ./due { anchor_time, is_day, is_due, time_due }
 import ./firing { Firing }
 import ./ramp { Minute, minutes_per_day }
 import ./reading { Mistake }
 import ./schedule { Rule, Schedule }
-import ./sun_table { SunDay, SunTable }
+import ./sun_table { SunTable }
 import ./wall_clock { Reading, WallClock }
 
 // The curve has a setpoint for each minute in `start..end`, which are the table's days.
@@ -23,16 +24,9 @@ const margin_days = 7
 
 pub fn Plan.new(schedule: Schedule, sun: SunTable) -> Plan {
   clock = schedule.clock
-  first_day = sun.first.day_number()
-  var firings = List<Firing>()
-  for row in -margin_days..sun.days.size + margin_days {
-    day = sun.days[row.clamp(0, sun.days.size - 1)]
-    firings.append(schedule.rules.filter_map(rule => firing_of(rule, clock, first_day + row, day)))
-  }
-
-  start = clock.reaches(reading_on(first_day, 0))
-  end = clock.passes(reading_on(first_day + sun.days.size, 0))
-  curve = Curve.new(firings)
+  start = clock.reaches(reading_on(sun, 0, 0))
+  end = clock.passes(reading_on(sun, sun.days.size, 0))
+  curve = Curve.new(firings_of(schedule, sun))
   if not curve.has_begun(start) {
     message = "no rule starts on {sun.first}, so there's no setpoint to begin with. "
       + "Add a rule with a clock time, or begin the table earlier"
@@ -42,19 +36,93 @@ pub fn Plan.new(schedule: Schedule, sun: SunTable) -> Plan {
   Plan { start, end, curve, clock }
 }
 
-fn reading_on(day_number: Int, minutes: Int) -> Reading {
-  Reading { minutes: day_number * minutes_per_day + minutes }
+spec fn is_firing_of(
+  firing: Firing,
+  schedule: Schedule,
+  sun: SunTable,
+  rule: Rule,
+  row: Int,
+) -> Bool {
+  is_due(schedule, sun, rule, row, firing.minute)
+    and firing.line == rule.line
+    and firing.target == rule.target
+    and firing.ramp == rule.ramp
+    and firing.delay
+      == schedule.clock.shows(firing.minute) - time_due(schedule, sun, rule, row, firing.minute)
+}
+
+fn firings_of(schedule: Schedule, sun: SunTable) -> List<Firing> {
+  // Each rule fires on each day that has its anchor, and nothing else does.
+  claim every row: Int {
+    every rule in schedule.rules {
+      if is_day(sun, row) and anchor_time(rule, sun, row) is not none {
+        any firing in result { is_firing_of(firing, schedule, sun, rule, row) }
+      }
+    }
+  }
+
+  claim every firing in result {
+    any row: Int {
+      is_day(sun, row)
+        and any rule in schedule.rules { is_firing_of(firing, schedule, sun, rule, row) }
+    }
+  }
+
+  var firings = List<Firing>()
+  for row in -margin_days..sun.days.size + margin_days {
+    invariant every done: Int {
+      every rule in schedule.rules {
+        if -margin_days <= done < row and anchor_time(rule, sun, done) is not none {
+          any firing in firings { is_firing_of(firing, schedule, sun, rule, done) }
+        }
+      }
+    }
+
+    invariant every firing in firings {
+      any done: Int {
+        is_day(sun, done)
+          and any rule in schedule.rules { is_firing_of(firing, schedule, sun, rule, done) }
+      }
+    }
+
+    firings.append(firings_on(schedule, sun, row))
+  }
+
+  firings
+}
+
+fn firings_on(schedule: Schedule, sun: SunTable, row: Int) -> List<Firing> {
+  claim every rule in schedule.rules {
+    if anchor_time(rule, sun, row) is not none {
+      any firing in result { is_firing_of(firing, schedule, sun, rule, row) }
+    }
+  }
+
+  claim every firing in result {
+    any rule in schedule.rules { is_firing_of(firing, schedule, sun, rule, row) }
+  }
+
+  schedule.rules.filter_map(rule => firing_of(schedule, sun, rule, row))
+}
+
+fn reading_on(sun: SunTable, row: Int, minutes: Int) -> Reading {
+  Reading { minutes: (sun.first.day_number() + row) * minutes_per_day + minutes }
 }
 
 // Returns none if the day doesn't have the sunrise or sunset that the rule is tied to.
-fn firing_of(rule: Rule, clock: WallClock, day_number: Int, day: SunDay) -> Firing? {
+fn firing_of(schedule: Schedule, sun: SunTable, rule: Rule, row: Int) -> Firing? {
+  claim (result is none) == (anchor_time(rule, sun, row) is none)
+  claim if result is some(firing) { is_firing_of(firing, schedule, sun, rule, row) }
+
+  clock = schedule.clock
+  day = sun.days[row.clamp(0, sun.days.size - 1)]
   (time, offset): (Int, Int) = match rule.anchor {
     :clock(time) => (time, 0)
     :sun(:sunrise, offset) => (try day.sunrise, offset)
     :sun(:sunset, offset) => (try day.sunset, offset)
   }
 
-  due = reading_on(day_number, time)
+  due = reading_on(sun, row, time)
   reached = clock.reaches(due)
 
   // An offset is in real minutes, so it never lands on a skipped time. It can carry the rule into
