@@ -54,6 +54,33 @@ pub spec fn time_due(
   }
 }
 
+// Whether the rule is due at `minute`, and no other that's due then has a later time, or the same
+// time and a later line.
+pub spec fn wins(schedule: Schedule, sun: SunTable, rule: Rule, row: Int, minute: Minute) -> Bool {
+  time = time_due(schedule, sun, rule, row, minute)
+  is_due(schedule, sun, rule, row, minute) and every other_row: Int {
+    every other in schedule.rules {
+      if is_day(sun, other_row) and is_due(schedule, sun, other, other_row, minute) {
+        other_time = time_due(schedule, sun, other, other_row, minute)
+        other_time < time or (other_time == time and other.line <= rule.line)
+      }
+    }
+  }
+}
+
+// Whether some rule is due by the time that the clock reaches the table's first midnight.
+pub spec fn has_rule_to_begin_with(schedule: Schedule, sun: SunTable) -> Bool {
+  any row: Int {
+    is_day(sun, row) and any rule in schedule.rules {
+      any minute: Minute {
+        is_due(schedule, sun, rule, row, minute) and every earlier: Minute {
+          if earlier < minute { schedule.clock.shows(earlier) < midnight(sun, 0) }
+        }
+      }
+    }
+  }
+}
+
 // A rule is due just once on a day, even if the clock shows its time twice.
 pub proof fn is_due_once(
   schedule: Schedule,

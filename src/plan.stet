@@ -1,8 +1,8 @@
 // Lays a schedule over the days of a sun table.
 import ./curve { Curve }
-import ./due { anchor_time, is_day, is_due, time_due }
+import ./due { anchor_time, has_rule_to_begin_with, is_day, is_due, midnight, time_due, wins }
 import ./firing { Firing }
-import ./ramp { Minute, minutes_per_day }
+import ./ramp { Minute, Ramp, minutes_per_day }
 import ./reading { Mistake }
 import ./schedule { Rule, Schedule }
 import ./sun_table { SunTable }
@@ -17,23 +17,76 @@ pub type Plan {
 }
   claim @curve.has_begun(@start)
 
+// Whether this is the plan that README.md gives for a schedule and a table.
+pub spec fn Plan.follows(self, schedule: Schedule, sun: SunTable) -> Bool {
+  identical(@clock, schedule.clock)
+    and @clock.first_reaches(midnight(sun, 0), @start)
+    and @clock.finally_passes(midnight(sun, sun.days.size), @end)
+    and misses_no_rule(@curve, schedule, sun)
+    and every ramp in @curve.ramps { is_asked_for(ramp, schedule, sun) }
+}
+
+// Whether each rule is due on each day that has its anchor, and a ramp starts in that minute.
+spec fn misses_no_rule(curve: Curve, schedule: Schedule, sun: SunTable) -> Bool {
+  every row: Int {
+    every rule in schedule.rules {
+      if is_day(sun, row) and anchor_time(rule, sun, row) is not none {
+        any ramp in curve.ramps { is_due(schedule, sun, rule, row, ramp.start) }
+      }
+    }
+  }
+}
+
+// Whether the ramp has the target and the length of the rule that wins its first minute.
+spec fn is_asked_for(ramp: Ramp, schedule: Schedule, sun: SunTable) -> Bool {
+  any row: Int {
+    is_day(sun, row) and any rule in schedule.rules {
+      wins(schedule, sun, rule, row, ramp.start)
+        and ramp.target == rule.target
+        and ramp.length == rule.ramp
+    }
+  }
+}
+
 // Rules also fire for this many days on each side of the table, with the nearest row's sun times.
 // The days before it decide what's in force at its first midnight, and a rule of the day after it
 // can start early enough to fall on its last evening.
 const margin_days = 7
 
 pub fn Plan.new(schedule: Schedule, sun: SunTable) -> Plan {
+  claim if succeeds { result.follows(schedule, sun) }
+  claim succeeds == has_rule_to_begin_with(schedule, sun)
+
+  // A rule with a clock time is always enough, as the message says.
+  claim if schedule.rules.any(rule => rule.anchor is :clock(_)) { succeeds }
+
   clock = schedule.clock
   start = clock.reaches(reading_on(sun, 0, 0))
   end = clock.passes(reading_on(sun, sun.days.size, 0))
-  curve = Curve.new(firings_of(schedule, sun))
+  curve = curve_of(schedule, sun)
   if not curve.has_begun(start) {
+    prove every rule in schedule.rules {
+      if rule.anchor is :clock(_) {
+        any ramp in curve.ramps { is_due(schedule, sun, rule, -1, ramp.start) }
+      }
+    } by {
+      prove is_day(sun, -1)
+        and (rule.anchor is not :clock(_) or anchor_time(rule, sun, -1) is not none)
+    }
+
     message = "no rule starts on {sun.first}, so there's no setpoint to begin with. "
       + "Add a rule with a clock time, or begin the table earlier"
     fail Mistake { line: none, message }
   }
 
   Plan { start, end, curve, clock }
+}
+
+fn curve_of(schedule: Schedule, sun: SunTable) -> Curve {
+  claim misses_no_rule(result, schedule, sun)
+  claim every ramp in result.ramps { is_asked_for(ramp, schedule, sun) }
+
+  Curve.new(firings_of(schedule, sun))
 }
 
 spec fn is_firing_of(
