@@ -20,6 +20,10 @@ Options is cli.Cli { schedule as "SCHEDULE", sun_table as "SUN_TABLE" }
 type Failure = mistake(Text) | read_failed(Text) | write_failed(Text)
 
 fn read_file(file: cli.File) -> Text {
+  claim if succeeds {
+    any io.read_text(path, _) returned text { identical(path, file.path()) and text == result }
+  }
+
   io.read_text(file.path()) catch e { fail Failure.read_failed("{e}") }
 }
 
@@ -29,6 +33,21 @@ fn mistake_in(file: cli.File, mistake: Mistake) -> Failure {
 }
 
 fn read_plan(options: Options) -> Plan {
+  // The plan follows what the parsers made of the two files.
+  claim if succeeds {
+    any schedule.parse(schedule_text) returned rules {
+      any sun_table.parse(sun_text) returned sun {
+        (any read_file(file) returned text {
+          identical(file, options.schedule) and text == schedule_text
+        })
+          and (any read_file(file) returned text {
+            identical(file, options.sun_table) and text == sun_text
+          })
+          and result.follows(rules, sun)
+      }
+    }
+  }
+
   schedule_text = read_file(options.schedule)
   sun_text = read_file(options.sun_table)
   rules = schedule.parse(schedule_text) catch e { fail mistake_in(options.schedule, e) }
@@ -41,8 +60,15 @@ fn run(options: Options) {
   claim before io.with_stdout(_) { read_plan returned _ }
   claim never uses Stdout except [io.with_stdout]
 
+  // The output is that plan's report, and nothing else.
+  claim if succeeds {
+    any read_plan(given) returned accepted {
+      identical(given, options) and io.printed() == report.report_of(accepted)
+    }
+  }
+
   plan = read_plan(options)
-  io.with_stdout(write => report.write_rows(plan, write)) catch e {
+  report.print_rows(plan) catch e {
     fail Failure.write_failed("the output is incomplete: {e.text()}")
   }
 }
@@ -53,6 +79,11 @@ fn report_error(exit_code: u8, message: Str) -> u8 {
 }
 
 fn main() -> u8 {
+  // Apart from --help, the output is that of one run, and the exit code says if that failed.
+  claim never uses Stdout except [run, cli.read, cli.report]
+  claim run.calls.size <= 1
+  claim if run called { (result == 0) == (run returned _) }
+
   options = cli.read<Options>("setpoints") catch e { return cli.report(e) }
   run(options) catch failure {
     return match failure {

@@ -1,19 +1,68 @@
 // The output: CSV, with a row for each minute.
+import io
 import time
 import ./plan { Plan }
 import ./ramp { Minute, minutes_per_day }
 import ./wall_clock { WallClock }
 
-// Passes the output to `write` a row at a time, so that a long table's isn't held in memory.
-pub fn write_rows<E>(plan: Plan, write: fn([u8]) fails E) {
-  write("time,setpoint\n")
-  for minute in plan.start..plan.end {
-    write("{label(plan.clock, minute)},{plan.curve.setpoint(minute)}\n")
+// The headings, and then one row for each of the plan's minutes, in order.
+pub spec fn report_of(plan: Plan) -> [u8] {
+  "time,setpoint\n".bytes
+    + range_list(plan.start, plan.end).flat_map(minute => row_of(plan, minute))
+}
+
+// Every minute from the plan's start takes the first branch.
+spec fn row_of(plan: Plan, at: Int) -> [u8] {
+  opaque
+  if Minute.of(at) is some(minute) and plan.start <= minute {
+    label_of(plan.clock, minute) + ",{plan.curve.setpoint(minute)}\n".bytes
+  } else {
+    []
   }
+}
+
+// The date and time that the clock shows, and in a zone, how far that is from UTC.
+spec fn label_of(clock: WallClock, minute: Minute) -> [u8] {
+  shown = clock.shows(minute)
+  local =
+    "{time.date_of_epoch_day(shown.floor_div(24 * 60))} ".bytes + time_of(shown.floor_mod(24 * 60))
+  match clock {
+    :steady => local
+    :zoned(_) if shown < minute => local + ['-'] + time_of(minute - shown)
+    :zoned(_) => local + ['+'] + time_of(shown - minute)
+  }
+}
+
+spec fn time_of(minutes: Int) -> [u8] {
+  zero_padded(minutes / 60, 2) + [':'] + zero_padded(minutes % 60, 2)
+}
+
+// Prints a row at a time, so that a long table's output isn't held in memory.
+pub fn print_rows(plan: Plan) {
+  claim if succeeds { io.printed() == report_of(plan) }
+
+  io.with_stdout(write => {
+    write("time,setpoint\n")
+    for minute in plan.start..plan.end { write(row(plan, minute)) }
+  })
+
+  // The prover only follows the loop if this is spelled out.
+  prove io.printed()
+    == "time,setpoint\n".bytes
+      + range_list(plan.start, plan.end).flat_map(minute => row_of(plan, minute))
+}
+
+fn row(plan: Plan, minute: Minute) -> Text {
+  require plan.start <= minute
+  claim result == row_of(plan, minute)
+
+  "{label(plan.clock, minute)},{plan.curve.setpoint(minute)}\n"
 }
 
 // In a time zone, the offset from UTC tells the two passes of a repeated hour apart.
 fn label(clock: WallClock, minute: Minute) -> Text {
+  claim result == label_of(clock, minute)
+
   shown = clock.reading_at(minute).minutes
   date = time.Date.from_day_number(shown.floor_div(minutes_per_day))
   var text = "{date} {hours_and_minutes(shown.floor_mod(minutes_per_day))}"
@@ -27,6 +76,8 @@ fn label(clock: WallClock, minute: Minute) -> Text {
 }
 
 fn hours_and_minutes(minutes: Size) -> Text {
+  claim result == time_of(minutes)
+
   "{(minutes / 60).zero_pad(2)}:{(minutes % 60).zero_pad(2)}"
 }
 
