@@ -14,11 +14,39 @@ pub type ClockTime = Int where 0 <= it < minutes_per_day
 pub type Offset = Int where -minutes_per_day <= it <= minutes_per_day
 pub type Anchor = clock(ClockTime) | sun(SunEvent, Offset)
 pub data Rule { line: Size, anchor: Anchor, target: Temperature, ramp: Span }
-pub data Schedule { rules: List<Rule>, clock: WallClock }
+
+pub type Schedule { pub readonly rules: List<Rule>, pub readonly clock: WallClock }
+  // Ties go by line, so no two rules may share one.
+  claim every i in 0..@rules.size {
+    every j in i + 1..@rules.size { @rules[i].line < @rules[j].line }
+  }
+
+// Whether a line has more than blanks before its comment.
+spec fn has_code(line: Str) -> Bool { not line.cut('#').0.is_blank() }
 
 pub fn parse(text: Str) -> Schedule {
+  // No line is passed over. Each is blank, a comment, the zone or the rule that has its number.
+  spec lines = text.trim_prefix("\u{feff}").lines()
+  claim if succeeds {
+    lines.count(line => has_code(line))
+      == result.rules.size + if result.clock is :steady { 0 } else { 1 }
+  }
+
+  claim if succeeds {
+    every rule in result.rules {
+      1 <= rule.line <= lines.size and has_code(lines[rule.line - 1])
+    }
+  }
+
   var rules = List<Rule>(), clock = WallClock.steady
   for index, source in text.trim_prefix("\u{feff}").lines() {
+    invariant lines[..index].count(line => has_code(line))
+      == rules.size + if clock is :steady { 0 } else { 1 }
+    invariant every rule in rules { 1 <= rule.line <= index and has_code(lines[rule.line - 1]) }
+    invariant every i in 0..rules.size {
+      every j in i + 1..rules.size { rules[i].line < rules[j].line }
+    }
+
     // An editor may show this as two lines, and a comment on the first would swallow the second.
     if source.trim().has('\r') {
       message = "expected lines that end in LF or CR LF, but found CR alone"
