@@ -84,7 +84,7 @@ pub proof fn stays_within_targets(
   }
 }
 
-proof fn set_out_within_targets(
+pub proof fn set_out_within_targets(
   curve: Curve,
   coldest: Temperature,
   hottest: Temperature,

@@ -1,0 +1,75 @@
+// What a grower can count on, stated in terms of the schedule and the printed setpoints alone.
+// These don't mention firings or the curve's ramps, so they check the other claims' wording too.
+import ./curve { never_jumps, set_out_within_targets }
+import ./due { is_day, is_due, wins }
+import ./plan { Plan }
+import ./ramp { Minute, Temperature, pace }
+import ./schedule { Rule, Schedule }
+import ./sun_table { SunTable }
+
+// The setpoint is never colder than the schedule's coldest target, or hotter than its hottest.
+pub proof fn is_never_too_hot_or_cold(
+  plan: Plan,
+  schedule: Schedule,
+  sun: SunTable,
+  coldest: Temperature,
+  hottest: Temperature,
+  minute: Minute,
+) {
+  require plan.follows(schedule, sun), plan.start <= minute
+  require every rule in schedule.rules { coldest <= rule.target <= hottest }
+  claim coldest <= plan.curve.setpoint(minute) <= hottest
+
+  set_out_within_targets(plan.curve, coldest, hottest, plan.curve.ramps.size - 1)
+}
+
+// If every rule is slow enough to go from the coldest target to the hottest at `step` hundredths
+// a minute, the setpoint never moves more than that, whatever the sun and the clock do.
+pub proof fn is_as_gentle_as_its_rules(
+  plan: Plan,
+  schedule: Schedule,
+  sun: SunTable,
+  coldest: Temperature,
+  hottest: Temperature,
+  step: Size,
+  minute: Minute,
+  next: Minute,
+) {
+  require plan.follows(schedule, sun), plan.start <= minute, next == minute + 1
+  require every rule in schedule.rules {
+    coldest <= rule.target <= hottest
+      and rule.ramp > 0
+      and hottest.units - coldest.units <= step * rule.ramp
+  }
+
+  claim (plan.curve.setpoint(next).units - plan.curve.setpoint(minute).units).abs() <= step
+
+  set_out_within_targets(plan.curve, coldest, hottest, plan.curve.ramps.size - 1)
+  index = plan.curve.ramps.partition_point(ramp => ramp.start <= minute) - 1
+  never_jumps(plan.curve, index, minute, next)
+  prove pace(plan.curve.ramps[index]) <= step
+}
+
+// Once a rule has started and had its time, its target is held until another rule is due.
+pub proof fn holds_its_target(
+  plan: Plan,
+  schedule: Schedule,
+  sun: SunTable,
+  rule: Rule,
+  row: Int,
+  start: Minute,
+  minute: Minute,
+) {
+  require plan.follows(schedule, sun), plan.start <= minute
+  require schedule.rules.has(rule), is_day(sun, row), wins(schedule, sun, rule, row, start)
+  require start + rule.ramp <= minute
+  require every other_row: Int {
+    every other in schedule.rules {
+      every later: Minute {
+        if start < later <= minute { not is_due(schedule, sun, other, other_row, later) }
+      }
+    }
+  }
+
+  claim plan.curve.setpoint(minute) == rule.target
+}
