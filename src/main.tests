@@ -77,3 +77,62 @@ test "a reader that goes away ends the tool with 141" with scenarios {
     expect process.wait_for_exit(1m) == 141
   })
 }
+
+// Lines 3, 5 and 6 of each of these are the ones to spoil. The rest are there to be miscounted.
+const spaced_rules: [Str; 6] = [
+  "\u{feff}# Tomatoes",
+  "",
+  "at sunrise - 1h ramp to 18.5 over 45m",
+  "  ",
+  "timezone Europe/Amsterdam",
+  "at 23:00 ramp to 15 over 2h",
+]
+
+const spaced_days: [Str; 6] = [
+  "\u{feff}date,sunrise,sunset,note",
+  "",
+  "2027-02-27,07:32,18:14,\"wet,",
+  "windy\"",
+  "2027-02-28,07:30,18:16,",
+  "2027-03-01,07:28,18:18,",
+]
+
+// Joins the lines, after putting a stray letter at `column` of each of the `spoiled` ones.
+fn spoil(lines: [Str], spoiled: [Int], column: Size, ending: Str) -> Text {
+  var text = ""
+  for index, line in lines {
+    text.add(if spoiled.has(index + 1) { "{line[..column]}x{line[column..]}" } else { line })
+    text.add(ending)
+  }
+
+  text
+}
+
+test "a stray letter on any line of either file is reported there" with scenarios {
+  (line, ending) = (each(3, 5, 6), each("\n", "\r\n"))
+  with_tool(() => {
+    write_file("rules", spoil(spaced_rules, [], 0, ending))
+    write_file("sun", spoil(spaced_days, [], 0, ending))
+    expect run_command("rules sun").exit_code == 0
+
+    // The last line and the table are wrong too, but only the first mistake is reported.
+    for column in 0..=22 {
+      write_file("bad_rules", spoil(spaced_rules, [line, 6], column, ending))
+      write_file("bad_sun", spoil(spaced_days, [line, 6], column, ending))
+      for (command, file) in [("bad_rules bad_sun", "bad_rules"), ("rules bad_sun", "bad_sun")] {
+        outcome = run_command(command)
+        expect outcome.exit_code == 1 and outcome.stdout == ""
+        expect outcome.stderr.starts_with("setpoints: {file}:{line}: ")
+        expect outcome.stderr.lines().size == 1
+      }
+    }
+  })
+}
+
+test "a file that isn't UTF-8 is refused" with scenarios {
+  with_tool(() => {
+    write_file("latin", concat(["at 06:00 ramp to 18 over 1h # ", [0xb0], "C\n"]))
+    expect run_command(each("latin sun", "rules latin"))
+      == CommandResult { exit_code: 2, stderr: "setpoints: \"latin\": it isn't UTF-8 text\n" }
+  })
+}

@@ -81,3 +81,28 @@ test "a comment can't hide the rules after a line that ends in CR alone" {
   expect mistake_in("\nat 06:00 ramp to 20 over 1h # day\rat 18:00 ramp to 14 over 1h\r")
     == "2: expected lines that end in LF or CR LF, but found CR alone"
 }
+
+test "every time of day is read as its minute" {
+  for minutes in 0..1440 {
+    (hours, rest) = (minutes / 60, (minutes % 60).zero_pad(2))
+    for word in ["{hours}:{rest}", "{hours.zero_pad(2)}:{rest}"] {
+      expect parse("at {word} ramp to 18 over 1h").rules[0].anchor == :clock(minutes)
+    }
+  }
+}
+
+test "every duration is read as its minutes, as a ramp and as an offset either way" {
+  event = each(SunEvent.all)
+  for minutes in 0..=1440 {
+    var words: List<Text> = ["{minutes}m", "{minutes / 60}h{minutes % 60}m"]
+    if minutes % 60 == 0 { words.push("{minutes / 60}h") }
+    for word in words {
+      text =
+        "at {event.name} + {word} ramp to 1 over 5m\nat {event.name}-{word} ramp to 2 over {word}"
+      expect parse(text).rules == [
+        Rule { line: 1, anchor: :sun(event, minutes), target: 1, ramp: 5 },
+        Rule { line: 2, anchor: :sun(event, -minutes), target: 2, ramp: minutes },
+      ]
+    }
+  }
+}

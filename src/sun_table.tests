@@ -62,3 +62,19 @@ test "a table needs its headings, a day and whole rows" {
   expect mistake_in("{headings}2027-03-01,06:00")
     == "2: a row has a different number of cells than the header"
 }
+
+test "every sunrise and sunset is read as its minute" {
+  for sunset in 1..2880 {
+    sunrise = sunset / 2
+    times = [sunrise, sunset].map(at => "{(at / 60).zero_pad(2)}:{(at % 60).zero_pad(2)}")
+    expect parse("{headings}2027-03-01,{times.join(",")}").days == [SunDay { sunrise, sunset }]
+  }
+}
+
+test "a table that could be read in two ways is refused" {
+  expect mistake_in("date,sunrise,sunset,Sunrise\n2027-03-01,06:00,18:00,07:00")
+    == "1: two columns have the same name"
+  expect mistake_in(
+    "date,sunrise,sunset,note\n2027-03-01,06:00,18:00,\"wet\n2027-03-02,06:00,18:00,"
+  ) == "2: a quote isn't closed"
+}
