@@ -1,5 +1,6 @@
 #!/bin/sh
-# Runs the built program, $PROGRAM, on ten years of days, and then with nowhere to write.
+# Runs the built program, $PROGRAM, on ten years of days, with and without a time zone, and then
+# with nowhere to write.
 set -eu
 
 cat > rules <<'END'
@@ -32,6 +33,20 @@ test "$(wc -l < out)" -eq $((1 + 3653 * 1440))
 # In winter the sun's rule comes second and sets the day's temperature, and in summer the clock's.
 grep -qx '2036-12-21 12:00,18.00' out
 grep -qx '2036-06-21 12:00,22.00' out
+
+# In a zone that changes at midnight, each row is one real minute after the last, with no jump.
+echo 'timezone America/Santiago' | cat rules - > zoned
+"$PROGRAM" zoned sun > out
+awk -F, '
+  NR == 1 { next }
+  { offset = substr($1, 18, 2); minute = substr($1, 12, 2) * 60 + substr($1, 15, 2) + offset * 60 }
+  NR > 2 && (minute - last + 2880) % 1440 != 1 { print "not the next minute: " $0; exit 1 }
+  NR > 2 && ($2 - value > 0.1001 || value - $2 > 0.1001) { print "a jump: " $0; exit 1 }
+  NR > 2 && offset != last_offset { changes++ }
+  { last = minute; value = $2; last_offset = offset }
+  END { if (changes != 20) { print "the clock changed " changes " times"; exit 1 } }
+' out
+test "$(wc -l < out)" -eq $((1 + 3653 * 1440))
 
 if [ -w /dev/full ]; then
   code=0
