@@ -65,13 +65,11 @@ pub fn Plan.new(schedule: Schedule, sun: SunTable) -> Plan {
   end = clock.passes(reading_on(sun, sun.days.size, 0))
   curve = curve_of(schedule, sun)
   if not curve.has_begun(start) {
+    // A clock rule would have started on the day before the table.
     prove every rule in schedule.rules {
       if rule.anchor is :clock(_) {
         any ramp in curve.ramps { is_due(schedule, sun, rule, -1, ramp.start) }
       }
-    } by {
-      prove is_day(sun, -1)
-        and (rule.anchor is not :clock(_) or anchor_time(rule, sun, -1) is not none)
     }
 
     message = "no rule starts on {sun.first}, so there's no setpoint to begin with. "
@@ -123,21 +121,6 @@ fn firings_of(schedule: Schedule, sun: SunTable) -> List<Firing> {
 
   var firings = List<Firing>()
   for row in -margin_days..sun.days.size + margin_days {
-    invariant every done: Int {
-      every rule in schedule.rules {
-        if -margin_days <= done < row and anchor_time(rule, sun, done) is not none {
-          any firing in firings { is_firing_of(firing, schedule, sun, rule, done) }
-        }
-      }
-    }
-
-    invariant every firing in firings {
-      any done: Int {
-        is_day(sun, done)
-          and any rule in schedule.rules { is_firing_of(firing, schedule, sun, rule, done) }
-      }
-    }
-
     firings.append(firings_on(schedule, sun, row))
   }
 

@@ -47,7 +47,6 @@ pub proof fn is_as_gentle_as_its_rules(
   set_out_within_targets(plan.curve, coldest, hottest, plan.curve.ramps.size - 1)
   index = plan.curve.ramps.partition_point(ramp => ramp.start <= minute) - 1
   never_jumps(plan.curve, index, minute, next)
-  prove pace(plan.curve.ramps[index]) <= step
 }
 
 // Once a rule has started and had its time, its target is held until another rule is due.

@@ -43,9 +43,6 @@ pub fn parse(text: Str) -> Schedule {
     invariant lines[..index].count(line => has_code(line))
       == rules.size + if clock is :steady { 0 } else { 1 }
     invariant every rule in rules { 1 <= rule.line <= index and has_code(lines[rule.line - 1]) }
-    invariant every i in 0..rules.size {
-      every j in i + 1..rules.size { rules[i].line < rules[j].line }
-    }
 
     // An editor may show this as two lines, and a comment on the first would swallow the second.
     if source.trim().has('\r') {

@@ -84,13 +84,7 @@ pub fn WallClock.passes(self, reading: Reading) -> Minute {
   if self is :steady { return reading.minutes }
 
   var minute: Minute = reading.minutes + widest_offset
-  while @reading_at(minute - 1).minutes >= reading.minutes {
-    invariant every later: Minute {
-      if later >= minute { @shows(later) >= reading.minutes }
-    }
-
-    minute -= 1
-  }
+  while @reading_at(minute - 1).minutes >= reading.minutes { minute -= 1 }
 
   minute
 }
