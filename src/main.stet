@@ -48,6 +48,11 @@ fn read_plan(options: Options) -> Plan {
     }
   }
 
+  // It refuses nothing of its own accord.
+  claim if fails {
+    read_file failed _ or schedule.parse failed _ or sun_table.parse failed _ or Plan.new failed _
+  }
+
   schedule_text = read_file(options.schedule)
   sun_text = read_file(options.sun_table)
   rules = schedule.parse(schedule_text) catch e { fail mistake_in(options.schedule, e) }
@@ -82,6 +87,12 @@ fn main() -> u8 {
   // Apart from --help, the output is that of one run, and the exit code says if that failed.
   claim never uses Stdout except [run, cli.read, cli.report]
   claim run.calls.size <= 1
+  claim cli.read<Options> called
+  claim after cli.read<Options>(_, _, _, _, _) returned _ { run called }
+  claim before run(used) {
+    any cli.read<Options> returned given { identical(used, given) }
+  }
+
   claim if run called { (result == 0) == (run returned _) }
 
   options = cli.read<Options>("setpoints") catch e { return cli.report(e) }
