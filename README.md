@@ -72,17 +72,40 @@ in force at the first midnight, the program says so and stops.
 
 ## What's proved, and what's tested
 
-Given the minutes at which the rules start, these are proved for every schedule:
+The proofs begin with the rules, the zone and the sun times as they were read, and end with the
+bytes that are printed. They hold for every schedule, table and time zone.
 
-- Rules take effect in order of time, and one is only left out when it loses a tie.
-- Each takes over from the value reached so far. From one minute to the next, the setpoint moves no
-  more than the ramp in force needs to (rounded up to a hundredth), unless an `over 0m` rule starts.
-- A ramp that's left alone stays within half a hundredth of a straight line, reaches its target on
-  time and holds it.
-- The setpoint is never hotter than the hottest target, or colder than the coldest.
+- **When rules start.** Each rule is due just once on each day that has its anchor: at the first
+  minute when the clock reaches that time, plus its offset in real minutes. A ramp starts in each
+  such minute and in no other, with the target and duration of the rule that wins any tie.
+  src/due.stet has the definitions.
+- **No jumps.** Each rule takes over from the value reached so far. From one minute to the next, the
+  setpoint moves no more than the ramp in force needs to (rounded up to a hundredth), unless an
+  `over 0m` rule starts. So without such a rule, it never moves faster than your shortest ramp would
+  between your coldest target and your hottest.
+- **Ramps.** One that's left alone stays within half a hundredth of a straight line, reaches its
+  target on time and holds it until another rule is due.
+- **Limits.** The setpoint is never hotter than the hottest target, or colder than the coldest.
+- **The rows.** A run that succeeds prints the headings, one row for each real minute in order, and
+  nothing else. The rows run from the first minute of the table's first day to the last of its last,
+  and each has the clock's date and time and that minute's setpoint.
+- **Refusals.** No setpoint is printed until both files have been read and accepted, and a run that
+  fails never exits with 0. Once each file is accepted, the pair is refused only if no rule has
+  started by the first midnight, which can't happen if a rule has a clock time.
+- **The schedule's lines.** None is passed over, other than blanks and comments, and the rules keep
+  the order of their lines.
 
-It's also proved that the output isn't begun until both files have been read and accepted.
+The proofs rely on Stet's libraries for dates, numbers and zones. They don't say that the program
+finishes, or that it can't stop at one of the checks that it makes at run time, on a number's range
+or an index. It would then exit with 101.
 
-Reading the files, working out the minute at which each rule starts, and printing the rows are only
-tested. The tests compare the whole output with a separate, slow model, and run ten years of days
-through the built program. Time zones aren't in that model, and have examples of their own.
+These are only tested:
+
+- Reading the words of a rule and the rows of the table, accepting every file that's right, and
+  finding each mistake and its line. Every time and duration is tried.
+- Which exit code a failure gets, and which way a value between two hundredths is rounded.
+- That a zone's name gives the right clock changes, for a few zones.
+
+The tests also compare the whole output with a separate, slow model, on a steady clock and around
+nine kinds of clock change, and run ten years of days through the built program, with and without a
+zone.
