@@ -133,3 +133,16 @@ test "the last day keeps its minutes when the clock goes back across midnight" w
     == "2010-11-06 23:59-02:30,15.00 2010-11-07 00:00-02:30,15.00 2010-11-06 23:01-03:30,15.00"
   expect rows[1499] == "2010-11-06 23:59-03:30,15.00"
 }
+
+test "the sun doesn't move with a clock change on the day after the table" with scenarios {
+  rules: [Str; 2] = ["at sunrise - 6h ramp to 20 over 0m", "at 18:00 ramp to 14 over 0m"]
+  expect moves(day_in_amsterdam(rules, "2027-03-27,06:27,19:05"))
+    == ["2027-03-27 00:27+01:00,20.00", "2027-03-27 18:00+01:00,14.00"]
+}
+
+test "the sun doesn't move with a clock change on the table's first day" with scenarios {
+  rules: [Str; 2] = ["at sunrise ramp to 22 over 1h", "at sunset ramp to 14 over 8h"]
+
+  // The evening before, the clock was an hour ahead, so the sun set at 18:15.
+  expect day_in_amsterdam(rules, "2027-10-31,07:32,17:15")[0] == "2027-10-31 00:00+02:00,16.25"
+}
