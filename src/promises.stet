@@ -72,3 +72,18 @@ pub proof fn holds_its_target(
 
   claim plan.curve.setpoint(minute) == rule.target
 }
+
+// The sun takes no notice of the clock. Where the table doesn't say how it moves from one day to
+// the next, a rule that's tied to it is due every 24 real hours, even across a clock change.
+pub proof fn keeps_to_the_sun_beyond_the_table(
+  schedule: Schedule,
+  sun: SunTable,
+  rule: Rule,
+  row: Int,
+  today: Minute,
+  tomorrow: Minute,
+) {
+  require rule.anchor is :sun(_, _), row < 0 or row + 1 >= sun.days.size
+  require is_due(schedule, sun, rule, row, today), is_due(schedule, sun, rule, row + 1, tomorrow)
+  claim tomorrow - today == 24 * 60
+}
