@@ -51,6 +51,7 @@ time. Without one, every day has 1,440 minutes. With one:
 
 - Ramps and offsets count real minutes, and a day can have 23 or 25 hours.
 - Each time is printed with its offset from UTC, as in `2027-10-31 02:00+01:00`.
+- Beyond the table's ends, the sun rises and sets every 24 real hours, even if the clock changes.
 - A rule whose time comes twice starts the first time. One whose time is skipped starts as the clock
   jumps. If that makes a tie, the later time wins, so that the rules keep their usual order.
 

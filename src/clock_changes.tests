@@ -82,7 +82,7 @@ test "a clock rule in the repeated hour starts only the first time" with scenari
 test "a sun rule can fall in the second pass of the repeated hour" with scenarios {
   rules: [Str; 2] = ["at sunrise - 5h ramp to 20 over 0m", "at 02:32 ramp to 10 over 0m"]
   expect moves(day_in_amsterdam(rules, "2027-10-31,07:32,17:15"))
-    == ["2027-10-31 02:32+01:00,20.00"]
+    == ["2027-10-31 02:32+02:00,10.00", "2027-10-31 02:32+01:00,20.00"]
 }
 
 test "a day whose midnight is skipped begins as the clock jumps" with scenarios {

@@ -10,18 +10,22 @@ pub spec fn is_day(sun: SunTable, row: Int) -> Bool { -7 <= row < sun.days.size 
 // What the clock shows at the midnight that begins a day.
 pub spec fn midnight(sun: SunTable, row: Int) -> Int { (sun.first.day_number() + row) * 24 * 60 }
 
-// The time of day that a rule is tied to, or none if the day has no such sunrise or sunset.
+spec fn nearest_row(sun: SunTable, row: Int) -> Int { max(0, min(row, sun.days.size - 1)) }
+
+// The time on the clock that a rule counts from, or none if the day has no such sunrise or sunset.
+// Beyond the table, a sun rule counts from the nearest row's sunrise or sunset.
 pub spec fn anchor_time(rule: Rule, sun: SunTable, row: Int) -> Int? {
-  day = sun.days[max(0, min(row, sun.days.size - 1))]
+  nearest = nearest_row(sun, row)
   match rule.anchor {
-    :clock(time) => Int(time)
-    :sun(:sunrise, _) => Int(try day.sunrise)
-    :sun(:sunset, _) => Int(try day.sunset)
+    :clock(time) => midnight(sun, row) + time
+    :sun(:sunrise, _) => midnight(sun, nearest) + try sun.days[nearest].sunrise
+    :sun(:sunset, _) => midnight(sun, nearest) + try sun.days[nearest].sunset
   }
 }
 
-pub spec fn offset_of(rule: Rule) -> Int {
-  if rule.anchor is :sun(_, offset) { offset } else { 0 }
+// The real minutes from that time to the rule's start, with 24 hours for each day beyond the table.
+spec fn offset_of(rule: Rule, sun: SunTable, row: Int) -> Int {
+  if rule.anchor is :sun(_, offset) { offset + (row - nearest_row(sun, row)) * 24 * 60 } else { 0 }
 }
 
 // Whether `minute` is the rule's offset, in real minutes, from the first minute at which the clock
@@ -34,8 +38,8 @@ pub spec fn is_due(
   minute: Minute,
 ) -> Bool {
   anchor_time(rule, sun, row) is some(time)
-    and Minute.of(minute - offset_of(rule)) is some(reached)
-    and schedule.clock.first_reaches(midnight(sun, row) + time, reached)
+    and Minute.of(minute - offset_of(rule, sun, row)) is some(reached)
+    and schedule.clock.first_reaches(time, reached)
 }
 
 // The time on the clock that a rule is due for. That's what the clock shows at `minute`, unless it
@@ -47,8 +51,8 @@ pub spec fn time_due(
   row: Int,
   minute: Minute,
 ) -> Int {
-  if offset_of(rule) == 0 and anchor_time(rule, sun, row) is some(time) {
-    midnight(sun, row) + time
+  if offset_of(rule, sun, row) == 0 and anchor_time(rule, sun, row) is some(time) {
+    time
   } else {
     schedule.clock.shows(minute)
   }

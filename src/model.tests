@@ -112,17 +112,14 @@ fn starts(rules: [Rule], days: [Day], clock: Clock) -> Map<Int, Start> {
   var winners = Map<Int, Start>()
   for rule in rules {
     for index in -7..days.size + 3 {
-      day = if index < 0 {
-        days[0]
-      } else if index >= days.size {
-        days[days.size - 1]
-      } else {
-        days[index]
-      }
+      row = if index < 0 { 0 } else if index >= days.size { days.size - 1 } else { index }
+      (time_of_day, offset) = rule.due_on(days[row]) else continue
 
-      (time_of_day, offset) = rule.due_on(day) else continue
-      now = clock.wait_for(index * 1440 + time_of_day) + offset
-      time = if offset == 0 { index * 1440 + time_of_day } else { clock.shows(now) }
+      // The clock has a time on any date, but the sun's is only known on the table's.
+      date = if rule.anchor is :clock { index } else { row }
+      wait = offset + (index - date) * 1440
+      now = clock.wait_for(date * 1440 + time_of_day) + wait
+      time = if wait == 0 { date * 1440 + time_of_day } else { clock.shows(now) }
       if winners.get(now) is some(other) and other.time > time { continue }
       winners[now] = Start { rule, time }
     }

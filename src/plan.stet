@@ -48,9 +48,9 @@ spec fn is_asked_for(ramp: Ramp, schedule: Schedule, sun: SunTable) -> Bool {
   }
 }
 
-// Rules also fire for this many days on each side of the table, with the nearest row's sun times.
-// The days before it decide what's in force at its first midnight, and a rule of the day after it
-// can start early enough to fall on its last evening.
+// Rules also fire for this many days on each side of the table. The days before it decide what's in
+// force at its first midnight, and a rule of the day after it can start early enough to fall on its
+// last evening.
 const margin_days = 7
 
 pub fn Plan.new(schedule: Schedule, sun: SunTable) -> Plan {
@@ -150,15 +150,17 @@ fn firing_of(schedule: Schedule, sun: SunTable, rule: Rule, row: Int) -> Firing?
   claim (result is none) == (anchor_time(rule, sun, row) is none)
   claim if result is some(firing) { is_firing_of(firing, schedule, sun, rule, row) }
 
-  clock = schedule.clock
-  day = sun.days[row.clamp(0, sun.days.size - 1)]
-  (time, offset): (Int, Int) = match rule.anchor {
-    :clock(time) => (time, 0)
-    :sun(:sunrise, offset) => (try day.sunrise, offset)
-    :sun(:sunset, offset) => (try day.sunset, offset)
+  // Beyond the table, the nearest row's sun comes round every 24 real hours, on any clock.
+  nearest = row.clamp(0, sun.days.size - 1)
+  day = sun.days[nearest]
+  beyond = (row - nearest) * minutes_per_day
+  (due, offset): (Reading, Int) = match rule.anchor {
+    :clock(time) => (reading_on(sun, row, time), 0)
+    :sun(:sunrise, offset) => (reading_on(sun, nearest, try day.sunrise), beyond + offset)
+    :sun(:sunset, offset) => (reading_on(sun, nearest, try day.sunset), beyond + offset)
   }
 
-  due = reading_on(sun, row, time)
+  clock = schedule.clock
   reached = clock.reaches(due)
 
   // An offset is in real minutes, so it never lands on a skipped time. It can carry the rule into
