@@ -106,3 +106,9 @@ test "every duration is read as its minutes, as a ramp and as an offset either w
     }
   }
 }
+
+test "a comment can't hide a rule behind a word processor's line break" {
+  ending = each("\u{2028}", "\u{b}")
+  text = "at sunset ramp to 14 over 1h # night{ending}at sunrise ramp to 20 over 1h"
+  expect parse(text) fails Mistake { line: some(1), .. }
+}
