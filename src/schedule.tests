@@ -1,3 +1,5 @@
+import extra/ucd/breaks
+
 fn mistake_in(text: Str) -> Text {
   _ = parse(text) catch mistake { return "{mistake.line else 0}: {mistake.message}" }
   "no mistake"
@@ -111,4 +113,21 @@ test "a comment can't hide a rule behind a word processor's line break" {
   ending = each("\u{2028}", "\u{b}")
   text = "at sunset ramp to 14 over 1h # night{ending}at sunrise ramp to 20 over 1h"
   expect parse(text) fails Mistake { line: some(1), .. }
+}
+
+// Unicode says which characters an editor has to begin a new line after.
+test "whatever is in a comment, the rules that are read are the ones that an editor shows" {
+  set_time_limit(120s)
+  for code in 0..=0x10ffff {
+    char = Char.of(u32(code)) else continue
+    is_new_line =
+      breaks.line_segments("a{char}b").filter(part => part.break_kind is :mandatory).size > 1
+    text = "at 6:00 ramp to 1 over 1h #{char}at 7:00 ramp to 2 over 1h"
+    schedule = parse(text) catch mistake {
+      expect is_new_line and char != '\n' and mistake.line == 1
+      continue
+    }
+
+    expect (code, schedule.rules.size) == (code, if is_new_line { 2 } else { 1 })
+  }
 }
