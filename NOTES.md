@@ -29,8 +29,9 @@
 ## Other rules
 
 - Only the first mistake is reported, and the schedule is checked before the table.
-- Both files are UTF-8, and may have a byte-order mark and CR LF line ends. A schedule whose lines
-  end in CR alone is a mistake. A file that isn't UTF-8 counts as one that can't be read.
+- Both files are UTF-8, and may have a byte-order mark and CR LF line ends. Any other line break
+  within a schedule's line, such as CR alone or U+2028, is a mistake, even in a comment. A file that
+  isn't UTF-8 counts as one that can't be read.
 - The schedule's words and the table's `none` are lower case. The table's headings may be any case.
 - A sunset at or before its row's sunrise is a mistake, and isn't taken to mean the next day.
 - A temperature with more than two decimals is a mistake, and isn't rounded.

@@ -5,6 +5,7 @@
 //   anchor = H:MM | ("sunrise" | "sunset") [("+" | "-") span]
 //   span   = 45m | 2h | 1h30m
 import scan
+import unicode
 import ./ramp { Degrees, Span, Temperature, minutes_per_day }
 import ./reading { Mistake, parse_time, unexpected }
 import ./wall_clock { WallClock }
@@ -45,8 +46,8 @@ pub fn parse(text: Str) -> Schedule {
     invariant every rule in rules { 1 <= rule.line <= index and has_code(lines[rule.line - 1]) }
 
     // An editor may show this as two lines, and a comment on the first would swallow the second.
-    if source.trim().has('\r') {
-      message = "expected lines that end in LF or CR LF, but found CR alone"
+    if unicode.trim(source).chars.filter_map(line_break_name).first() is some(name) {
+      message = "expected lines that end in LF or CR LF, but found {name}"
       fail Mistake { line: index + 1, message }
     }
 
@@ -68,6 +69,17 @@ pub fn parse(text: Str) -> Schedule {
   }
 
   Schedule { rules, clock }
+}
+
+// The characters other than LF that Unicode counts as ending a line.
+table line_break_name(char: Char) -> Str? {
+  '\r'       => "CR alone"
+  '\u{b}'    => "a vertical tab"
+  '\u{c}'    => "a form feed"
+  '\u{85}'   => "NEL (U+0085)"
+  '\u{2028}' => "a line separator (U+2028)"
+  '\u{2029}' => "a paragraph separator (U+2029)"
+  else       => none
 }
 
 // The part of a line that's still to be read.

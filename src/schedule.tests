@@ -131,3 +131,8 @@ test "whatever is in a comment, the rules that are read are the ones that an edi
     expect (code, schedule.rules.size) == (code, if is_new_line { 2 } else { 1 })
   }
 }
+
+test "a line break that has nothing after it hides nothing, and is allowed" {
+  ending = each("\u{2028}", "\u{c}")
+  expect parse("{ending}\nat sunset ramp to 14 over 1h # night{ending}\n").rules.size == 1
+}
