@@ -78,3 +78,17 @@ test "a table that could be read in two ways is refused" {
     "date,sunrise,sunset,note\n2027-03-01,06:00,18:00,\"wet\n2027-03-02,06:00,18:00,"
   ) == "2: a quote isn't closed"
 }
+
+test "columns that are ignored may share a heading" {
+  expect parse("date,sunrise,sunset,Min,Max,Min,Max\n2027-03-01,06:00,18:00,2,9,60,85").days
+    == [SunDay { sunrise: 360, sunset: 1080 }]
+}
+
+test "the separator is the one that's between the headings" {
+  text = each(
+    "date;sunrise;sunset;Wind, rain, fog, hail, snow\n2027-03-01;06:00;18:00;wind, rain",
+    "date,\tsunrise,\tsunset\n2027-03-01,\t06:00,\t18:00",
+  )
+
+  expect parse(text).days == [SunDay { sunrise: 360, sunset: 1080 }]
+}
