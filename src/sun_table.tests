@@ -1,3 +1,5 @@
+import csv
+
 const headings = "date,sunrise,sunset\n"
 
 fn mistake_in(text: Str) -> Text {
@@ -91,4 +93,43 @@ test "the separator is the one that's between the headings" {
   )
 
   expect parse(text).days == [SunDay { sunrise: 360, sunset: 1080 }]
+}
+
+// Other columns are made of few pieces, so that they often repeat a heading or hold a separator.
+table Piece | text: Str {
+  word      | "Note"
+  comma     | ", "
+  semicolon | ";"
+  tab       | "\t"
+  bar       | "|"
+  quote     | "\""
+  new_line  | "\n"
+}
+
+type Cell = List<Piece> where it.size <= 8
+type Place = Int where 0 <= it <= 3
+data OtherColumn { place: Place, heading: Cell, cell: Cell }
+type OtherColumns = List<OtherColumn> where it.size <= 6
+
+test "no other column changes how a table is read" (others: OtherColumns, is_padded: Bool) {
+  var rows: List<List<Text>> = [
+    ["date", "sunrise", "sunset"],
+    ["2027-03-01", "06:00", "18:00"],
+    ["2027-03-02", "05:58", "none"],
+  ]
+
+  var writer = csv.Writer.for_programs(each(',', ';', '\t'))
+  for index, edit row in rows {
+    if is_padded { row = row.map(cell => "\t{cell} ") }
+    for other in others {
+      pieces = if index == 0 { other.heading } else { other.cell }
+      row.insert(other.place, pieces.map(piece => piece.text).join(""))
+    }
+
+    writer.write_row(row)
+  }
+
+  sun = parse(writer.take_text())
+  expect "{sun.first}" == "2027-03-01"
+  expect sun.days == [SunDay { sunrise: 360, sunset: 1080 }, SunDay { sunrise: 358, sunset: none }]
 }
