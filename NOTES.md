@@ -33,6 +33,8 @@
   within a schedule's line, such as CR alone or U+2028, is a mistake, even in a comment. A file that
   isn't UTF-8 counts as one that can't be read.
 - The schedule's words and the table's `none` are lower case. The table's headings may be any case.
+- A table can't have two `date`, `sunrise` or `sunset` columns, but other headings may be repeated.
+  Every row needs a cell for each heading. A bar, `|`, may also stand for the commas.
 - A sunset at or before its row's sunrise is a mistake, and isn't taken to mean the next day.
 - A temperature with more than two decimals is a mistake, and isn't rounded.
 - A setpoint that's exactly between two hundredths is rounded to the warmer one.

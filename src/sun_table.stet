@@ -15,6 +15,7 @@ pub data SunDay { sunrise: SunTime?, sunset: SunTime? }
 pub data SunTable { first: time.Date, days: List<SunDay> } where days.size > 0
 
 const columns: [Str; 3] = ["date", "sunrise", "sunset"]
+const separators: [csv.Separator; 4] = [',', ';', '\t', '|']
 
 pub fn parse(text: Str) -> SunTable {
   read_rows(text) catch csv.ParseError(error) {
@@ -23,11 +24,15 @@ pub fn parse(text: Str) -> SunTable {
 }
 
 fn read_rows(text: Str) -> SunTable {
-  var reader = csv.named_reader(text, csv.guess_separator(text))
-  reader.rename_columns(name => name.trim().lower_ascii())
+  var reader = Reader.new(text, separator_of(text))
   for column in columns {
-    if not reader.names.any(name => name == column) {
+    copies = reader.headings.count(heading => heading == column)
+    if copies == 0 {
       fail Mistake { line: none, message: "the table's first row has no \"{column}\" heading" }
+    }
+
+    if copies > 1 {
+      fail csv.ParseError { line: reader.line(), kind: :duplicate_column }
     }
   }
 
@@ -41,7 +46,7 @@ fn read_rows(text: Str) -> SunTable {
   while reader.next() {
     date = read_date(reader)
     if time.days_between(previous, date) != 1 {
-      fail unexpected(reader.line, "the day after {previous}", "{date}")
+      fail unexpected(reader.line(), "the day after {previous}", "{date}")
     }
 
     days.push(read_day(reader))
@@ -51,33 +56,68 @@ fn read_rows(text: Str) -> SunTable {
   SunTable { first, days }
 }
 
-fn cell(reader: csv.Reader, column: Str) -> Text {
-  (reader.get(column) else panic("the headings were checked")).trim()
+// Returns the separator that gives the most of our headings, whatever the other columns hold. If
+// none gives any, the likeliest one gets the grower the right message.
+fn separator_of(text: Str) -> csv.Separator {
+  likeliest = csv.guess_separator(text)
+  separators.max_by(separator => (headings_found(text, separator), separator == likeliest))
+    else panic("the list isn't empty")
 }
 
-fn read_date(reader: csv.Reader) -> time.Date {
-  text = cell(reader, "date")
-  time.Date.parse(text) else fail unexpected(reader.line, "a date such as 2027-03-01", text)
+fn headings_found(text: Str, separator: csv.Separator) -> Int {
+  // With the wrong separator, a quoted heading isn't valid CSV.
+  reader = Reader.new(text, separator) catch _ { return 0 }
+  columns.count(column => reader.headings.any(heading => heading == column))
 }
 
-fn read_day(reader: csv.Reader) -> SunDay {
+// Finds cells by their headings. Unlike `csv.named_reader`, it lets a heading be repeated.
+type Reader { rows: csv.Reader, headings: List<Text> }
+
+fn Reader.new(text: Str, separator: csv.Separator) -> Reader {
+  var rows = csv.reader(text, separator)
+  headings = if rows.next() { rows.row.map(name => name.trim().lower_ascii()) } else { [] }
+  Reader { rows, headings }
+}
+
+fn Reader.next(edit self) -> Bool {
+  if not @rows.next() { return false }
+  if @rows.row.size != @headings.size {
+    fail csv.ParseError { line: @line(), kind: :wrong_cell_count }
+  }
+
+  true
+}
+
+fn Reader.line(self) -> Size { @rows.line }
+
+fn Reader.cell(self, column: Str) -> Text {
+  index = @headings.find_where(heading => heading == column) else panic("the headings were checked")
+  @rows.row[index].trim()
+}
+
+fn read_date(reader: Reader) -> time.Date {
+  text = reader.cell("date")
+  time.Date.parse(text) else fail unexpected(reader.line(), "a date such as 2027-03-01", text)
+}
+
+fn read_day(reader: Reader) -> SunDay {
   sunrise = read_time(reader, "sunrise", minutes_per_day)
   sunset = read_time(reader, "sunset", 2 * minutes_per_day)
 
   // We don't guess, since this could as well be swapped columns or a 12-hour clock.
   if sunrise is some(rises) and sunset is some(sets) and sets <= rises {
     wanted = "a sunset after sunrise (write 18:30 for 6:30 pm, and 24:10 for ten past midnight)"
-    fail unexpected(reader.line, wanted, cell(reader, "sunset"))
+    fail unexpected(reader.line(), wanted, reader.cell("sunset"))
   }
 
   SunDay { sunrise, sunset }
 }
 
-fn read_time(reader: csv.Reader, column: Str, end: Int) -> SunTime? {
+fn read_time(reader: Reader, column: Str, end: Int) -> SunTime? {
   require end <= 2 * minutes_per_day
 
-  text = cell(reader, column)
+  text = reader.cell(column)
   if text == "none" { return none }
   if parse_time(text) is some(minutes) and minutes < end { return minutes }
-  fail unexpected(reader.line, "a {column} from 00:00 to {end / 60 - 1}:59, or none", text)
+  fail unexpected(reader.line(), "a {column} from 00:00 to {end / 60 - 1}:59, or none", text)
 }

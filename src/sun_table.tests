@@ -133,3 +133,14 @@ test "no other column changes how a table is read" (others: OtherColumns, is_pad
   expect "{sun.first}" == "2027-03-01"
   expect sun.days == [SunDay { sunrise: 360, sunset: 1080 }, SunDay { sunrise: 358, sunset: none }]
 }
+
+test "a row with a cell too many is refused" {
+  expect mistake_in("{headings}2027-03-01,06:00,18:00\n2027-03-02,04:00,06:00,18:00")
+    == "3: a row has a different number of cells than the header"
+}
+
+test "a missing heading is named, with any separator" {
+  text = "\"Datum\",\"Aufgang\",\"Untergang\"\n2027-03-01,06:00,18:00"
+  expect mistake_in(text.replace(",", each(",", ";", "\t", "|")))
+    == `0: the table's first row has no "date" heading`
+}
