@@ -24,6 +24,8 @@ fn read_file(file: cli.File) -> Text {
     any io.read_text(path, _) returned text { identical(path, file.path()) and text == result }
   }
 
+  claim if fails { io.read_text failed _ }
+
   io.read_text(file.path()) catch e { fail Failure.read_failed("{e}") }
 }
 
@@ -71,6 +73,9 @@ fn run(options: Options) {
       identical(given, options) and io.printed() == report.report_of(accepted)
     }
   }
+
+  // Once the plan is accepted, only a failed write can stop it.
+  claim if fails { read_plan failed _ or report.print_rows failed _ }
 
   plan = read_plan(options)
   report.print_rows(plan) catch e {

@@ -40,6 +40,7 @@ spec fn time_of(minutes: Int) -> [u8] {
 // Prints a row at a time, so that a long table's output isn't held in memory.
 pub fn print_rows(plan: Plan) {
   claim if succeeds { io.printed() == report_of(plan) }
+  claim if fails { io.with_stdout failed _ }
 
   io.with_stdout(write => {
     write("time,setpoint\n")
