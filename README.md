@@ -42,7 +42,8 @@ begins a comment.
 - **Ties.** When rules start in the same minute, the one written last wins. The others do nothing.
 - **The table's ends.** The days before the table are taken to be like its first, and those after it
   like its last. The schedule starts a week early, at the target of its earliest rule, so the first
-  midnight carries on from the evening before.
+  midnight carries on from the evening before. That evening is a guess, so two runs may not meet
+  smoothly. To join them, give each table a few real days more at both ends, and drop those rows.
 
 ### Daylight saving
 
@@ -65,7 +66,8 @@ The dates of clock changes are built in, so a change in the law needs a newer bu
     2027-03-01,07:28,18:18
 
 It's CSV, with a row for each day, in order and with no gaps. Columns are found by their headings,
-and others are ignored. Semicolons or tabs may stand for the commas.
+and others are ignored. Semicolons or tabs may stand for the commas. Times are on the 24-hour clock,
+so a sunset at `8:45` is in the morning.
 
 Write a sunset after midnight as `24:03`, on the row of the day that it ends. Write `none` on a day
 with no sunrise or no sunset, and the rules tied to it won't start that day. If that leaves no rule
@@ -74,12 +76,12 @@ in force at the first midnight, the program says so and stops.
 ## What's proved, and what's tested
 
 The proofs begin with the rules, the zone and the sun times as they were read, and end with the
-bytes that are printed. They hold for every schedule, table and time zone.
+bytes that are printed. They hold for every schedule, table and time zone, within one run.
 
 - **When rules start.** Each rule is due just once on each day that has its anchor: at the first
   minute when the clock reaches that time, plus its offset in real minutes. A ramp starts in each
   such minute and in no other, with the target and duration of the rule that wins any tie.
-  src/due.stet has the definitions.
+  Beyond the table's ends, a sun rule is due every 24 real hours. src/due.stet has the definitions.
 - **No jumps.** Each rule takes over from the value reached so far. From one minute to the next, the
   setpoint moves no more than the ramp in force needs to (rounded up to a hundredth), unless an
   `over 0m` rule starts. So without such a rule, it never moves faster than your shortest ramp would
@@ -103,7 +105,9 @@ or an index. It would then exit with 101.
 These are only tested:
 
 - Reading the words of a rule and the rows of the table, accepting every file that's right, and
-  finding each mistake and its line. Every time and duration is tried.
+  finding each mistake and its line. Every time and duration is tried, and so are tables with
+  generated extra columns.
+- That a comment ends where an editor shows its line to end. Every character is tried.
 - Which exit code a failure gets, and which way a value between two hundredths is rounded.
 - That a zone's name gives the right clock changes, for a few zones.
 
