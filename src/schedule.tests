@@ -1,4 +1,4 @@
-import extra/ucd/breaks
+import unicode
 
 fn mistake_in(text: Str) -> Text {
   _ = parse(text) catch mistake { return "{mistake.line else 0}: {mistake.message}" }
@@ -115,13 +115,13 @@ test "a comment can't hide a rule behind a word processor's line break" {
   expect parse(text) fails Mistake { line: some(1), .. }
 }
 
-// Unicode says which characters an editor has to begin a new line after.
+// Of Unicode's white space, all but the tab and the spaces proper begin a new line.
 test "whatever is in a comment, the rules that are read are the ones that an editor shows" {
   set_time_limit(120s)
   for code in 0..=0x10ffff {
     char = Char.of(u32(code)) else continue
     is_new_line =
-      breaks.line_segments("a{char}b").filter(part => part.break_kind is :mandatory).size > 1
+      char.is_space() and char != '\t' and unicode.category(char) is not :space_separator
     text = "at 6:00 ramp to 1 over 1h #{char}at 7:00 ramp to 2 over 1h"
     schedule = parse(text) catch mistake {
       expect is_new_line and char != '\n' and mistake.line == 1
