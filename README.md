@@ -73,6 +73,9 @@ Write a sunset after midnight as `24:03`, on the row of the day that it ends. Wr
 with no sunrise or no sunset, and the rules tied to it won't start that day. If that leaves no rule
 in force at the first midnight, the program says so and stops.
 
+There's no way to write a sunrise before its own day's midnight, as can happen next to the polar
+day. It can only go on the row before, and only if that row has no sunrise and no earlier sunset.
+
 ## What's proved, and what's tested
 
 The proofs begin with the rules, the zone and the sun times as they were read, and end with the
