@@ -136,3 +136,30 @@ test "a file that isn't UTF-8 is refused" with scenarios {
       == CommandResult { exit_code: 2, stderr: "setpoints: \"latin\": it isn't UTF-8 text\n" }
   })
 }
+
+const day_and_night = "at sunrise - 1h ramp to 21 over 1h\nat sunset ramp to 15 over 2h\n"
+
+fn run_on(rules: [u8], sun: [u8]) -> CommandResult {
+  write_file("rules", rules)
+  write_file("sun", sun)
+  run_command("rules sun")
+}
+
+fn refusal(message: Str) -> CommandResult {
+  CommandResult { exit_code: 1, stderr: "setpoints: {message}\n" }
+}
+
+test "a sunset before 10:00 is refused on its row" with scenarios {
+  (rows, line, sunset) = each(
+    ("2027-06-01,5:30,8:45\n2027-06-02,5:29,8:46\n", 2, "8:45"),
+    ("2027-11-20,09:00,10:00\n2027-11-21,09:10,09:59\n", 3, "09:59"),
+    ("2027-07-25,none,none\n2027-07-26,none,00:03\n2027-07-27,01:10,23:50\n", 3, "00:03"),
+  )
+
+  with_tool(() => {
+    expect run_on(day_and_night, "date,sunrise,sunset\n{rows}") == refusal(
+      "sun:{line}: expected a sunset at 10:00 or later (use the 24-hour clock, and 24:03 for a "
+        + "sunset after midnight), but found \"{sunset}\""
+    )
+  })
+}
