@@ -8,8 +8,12 @@ import ./reading { Mistake, parse_time, unexpected }
 // the next midnight, which the table writes as 24:03.
 pub type SunTime = Int where 0 <= it < 2 * minutes_per_day
 
+// An earlier sunset is taken for a mistake, such as 8:45 for 20:45, or 00:03 for 24:03.
+const earliest_sunset = 10 * 60
+pub type Sunset = Int where earliest_sunset <= it < 2 * minutes_per_day
+
 // Near the poles, a day may have no sunrise or no sunset.
-pub data SunDay { sunrise: SunTime?, sunset: SunTime? }
+pub data SunDay { sunrise: SunTime?, sunset: Sunset? }
 
 // `days` are consecutive, and begin on `first`.
 pub data SunTable { first: time.Date, days: List<SunDay> } where days.size > 0

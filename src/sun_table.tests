@@ -144,3 +144,16 @@ test "a missing heading is named, with any separator" {
   expect mistake_in(text.replace(",", each(",", ";", "\t", "|")))
     == `0: the table's first row has no "date" heading`
 }
+
+test "a sunset is refused before 10:00 and read from then on, however its row is written" {
+  (sunrise, width) = (each("none", "0:00", "5:30", "09:59"), each(1, 2))
+  for minutes in 0..2880 {
+    sunset = "{(minutes / 60).zero_pad(width)}:{(minutes % 60).zero_pad(2)}"
+    text = "{headings}2027-06-01,{sunrise},{sunset}"
+    if minutes < 600 {
+      expect mistake_in(text).starts_with("2: expected a sunset at 10:00 or later")
+    } else {
+      expect parse(text).days[0].sunset == minutes
+    }
+  }
+}
