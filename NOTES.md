@@ -2,10 +2,6 @@
 
 ## Open questions about the spec
 
-- **Should a sunset early in the day be refused?** A table on the 12-hour clock is only caught if a
-  sunset comes out before its sunrise. A summer one, such as `5:30,8:45`, is accepted, and the house
-  goes to its night temperature at 08:45. We could refuse sunsets before about 10:00, but that's a
-  limit that the spec doesn't give, and near the poles a true one can come before noon.
 - **May a note in the table run over several lines?** We say yes, as CSV does. But then ditto marks
   (`"`) typed by hand on two rows quote the second row. That's refused as a gap, unless no row
   follows, and then the last day silently gets no setpoints. We could refuse such notes.

@@ -66,8 +66,10 @@ The dates of clock changes are built in, so a change in the law needs a newer bu
     2027-03-01,07:28,18:18
 
 It's CSV, with a row for each day, in order and with no gaps. Columns are found by their headings,
-and others are ignored. Semicolons or tabs may stand for the commas. Times are on the 24-hour clock,
-so a sunset at `8:45` is in the morning.
+and others are ignored. Semicolons or tabs may stand for the commas.
+
+Times are on the 24-hour clock, and a sunset earlier than `10:00`, such as `8:45`, is a mistake. A
+12-hour table whose sunsets are all at 10 pm or later can't be told from a true one.
 
 Write a sunset after midnight as `24:03`, on the row of the day that it ends. Write `none` on a day
 with no sunrise or no sunset, and the rules tied to it won't start that day. If that leaves no rule

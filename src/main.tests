@@ -163,3 +163,22 @@ test "a sunset before 10:00 is refused on its row" with scenarios {
     )
   })
 }
+
+// What `day_and_night` prints for one day, given its sunrise and sunset in minutes.
+fn one_day(date: Str, sunrise: Int, sunset: Int) -> CommandResult {
+  var stdout = "time,setpoint\n"
+  for minute in 0..1440 {
+    value = 1500 + 10 * (minute - sunrise + 60).clamp(0, 60) - 5 * (minute - sunset).clamp(0, 120)
+    stdout.add("{date} {(minute / 60).zero_pad(2)}:{(minute % 60).zero_pad(2)},")
+    stdout.add("{value / 100}.{(value % 100).zero_pad(2)}\n")
+  }
+
+  CommandResult { exit_code: 0, stdout }
+}
+
+test "a sunset at 10:00 is in the morning" with scenarios {
+  with_tool(() => {
+    expect run_on(day_and_night, "date,sunrise,sunset\n2027-11-20,09:00,10:00\n")
+      == one_day("2027-11-20", 540, 600)
+  })
+}

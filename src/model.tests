@@ -136,8 +136,9 @@ fn Move.value(self) -> Int {
   (exact + 0.5).floor().to_int() else panic("it's a temperature")
 }
 
-// Returns none if no rule is in force when the table begins.
+// Returns none if a sunset is before 10:00, or no rule is in force when the table begins.
 fn expected_rows(rules: [Rule], days: [Day], clock: Clock) -> List<Text>? {
+  if days.any(day => day.sunset is some(sunset) and sunset < 600) { return none }
   due = starts(rules, days, clock)
   first = clock.wait_for(0)
   var last = (days.size + 1) * 1440
@@ -239,7 +240,7 @@ fn NearRule.rule(self, change: Change) -> Rule {
 
 fn NearDay.day(self, change: Change) -> Day {
   (sunrise, dusk) = (change.near(@dawn), change.near(@dusk))
-  day_of(sunrise, if dusk > sunrise { dusk } else { dusk + 1440 }, @lacks)
+  day_of(sunrise, if dusk > sunrise and dusk >= 600 { dusk } else { dusk + 1440 }, @lacks)
 }
 
 test "rules near a clock change match the model" (
@@ -269,6 +270,6 @@ test "each clock change matches the model, wherever it comes in the table" with 
   ]
 
   sunrise = change.near(each(0, 1))
-  days = [0, 1].map(late => Day { sunrise, sunset: sunrise + 540 + 120 * late })
+  days = [0, 1].map(late => Day { sunrise, sunset: max(sunrise + 540, 600) + 120 * late })
   expect_same_as_model(rules, days, :changing(change, each(-1..=2)))
 }

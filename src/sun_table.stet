@@ -106,7 +106,7 @@ fn read_date(reader: Reader) -> time.Date {
 
 fn read_day(reader: Reader) -> SunDay {
   sunrise = read_time(reader, "sunrise", minutes_per_day)
-  sunset = read_time(reader, "sunset", 2 * minutes_per_day)
+  sunset = read_sunset(reader)
 
   // We don't guess, since this could as well be swapped columns or a 12-hour clock.
   if sunrise is some(rises) and sunset is some(sets) and sets <= rises {
@@ -115,6 +115,13 @@ fn read_day(reader: Reader) -> SunDay {
   }
 
   SunDay { sunrise, sunset }
+}
+
+fn read_sunset(reader: Reader) -> Sunset? {
+  minutes = try read_time(reader, "sunset", 2 * minutes_per_day)
+  if minutes >= earliest_sunset { return minutes }
+  advice = "use the 24-hour clock, and 24:03 for a sunset after midnight"
+  fail unexpected(reader.line(), "a sunset at 10:00 or later ({advice})", reader.cell("sunset"))
 }
 
 fn read_time(reader: Reader, column: Str, end: Int) -> SunTime? {

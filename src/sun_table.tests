@@ -50,10 +50,17 @@ test "a bad cell is refused" {
 }
 
 test "a sunset has to be after its sunrise" {
-  sunset = each("07:00", "6:30", "00:10")
-  expect mistake_in("{headings}2027-03-01,07:00,{sunset}")
+  sunset = each("11:00", "10:30", "10:00")
+  expect mistake_in("{headings}2027-03-01,11:00,{sunset}")
     == "2: expected a sunset after sunrise (write 18:30 for 6:30 pm, and 24:10 for ten past "
       + "midnight), but found \"{sunset}\""
+}
+
+test "a winter table on the 12-hour clock gets the same advice as a summer one" {
+  sunset = each("07:00", "6:30", "00:10")
+  expect mistake_in("{headings}2027-03-01,07:00,{sunset}")
+    == "2: expected a sunset at 10:00 or later (use the 24-hour clock, and 24:03 for a sunset "
+      + "after midnight), but found \"{sunset}\""
 }
 
 test "a table needs its headings, a day and whole rows" {
@@ -66,8 +73,8 @@ test "a table needs its headings, a day and whole rows" {
 }
 
 test "every sunrise and sunset is read as its minute" {
-  for sunset in 1..2880 {
-    sunrise = sunset / 2
+  for sunset in 600..2880 {
+    sunrise = (sunset - 600) % 1440
     times = [sunrise, sunset].map(at => "{(at / 60).zero_pad(2)}:{(at % 60).zero_pad(2)}")
     expect parse("{headings}2027-03-01,{times.join(",")}").days == [SunDay { sunrise, sunset }]
   }
