@@ -182,3 +182,25 @@ test "a sunset at 10:00 is in the morning" with scenarios {
       == one_day("2027-11-20", 540, 600)
   })
 }
+
+const ditto_marks = "date,sunrise,sunset,note\n2027-06-01,05:30,20:45,fruit set\n"
+  + "2027-06-02,05:29,20:46,\"\n2027-06-03,05:29,20:47,\"\n"
+
+test "a quoted cell that runs past its line is refused where it opens" with scenarios {
+  (sun, line) = each(
+    ("{ditto_marks}", 3),
+    ("{ditto_marks}2027-06-04,05:28,20:48,picking\n", 3),
+    ("date,sunrise,sunset,\"max\ntemp\"\n2027-06-01,05:30,20:45,24\n", 1),
+  )
+
+  with_tool(() => {
+    expect run_on(day_and_night, sun) == refusal("sun:{line}: a quote isn't closed on this line")
+  })
+}
+
+test "a quoted cell on one line may hold separators and doubled quotes" with scenarios {
+  sun = "date,sunrise,sunset,\"note, in °C\"\r\n2027-06-01,05:30,20:45,\"6\"\" pots, 21 °C\"\r\n"
+  with_tool(() => {
+    expect run_on(day_and_night, sun) == one_day("2027-06-01", 330, 1245)
+  })
+}
