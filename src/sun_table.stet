@@ -22,6 +22,11 @@ const columns: [Str; 3] = ["date", "sunrise", "sunset"]
 const separators: [csv.Separator; 4] = [',', ';', '\t', '|']
 
 pub fn parse(text: Str) -> SunTable {
+  // No line is passed over. There's a day for each one, other than blanks and the headings.
+  claim if succeeds {
+    text.lines().count(line => not line.is_empty()) == 1 + result.days.size
+  }
+
   read_rows(text) catch csv.ParseError(error) {
     fail Mistake { line: error.line, message: "{error.kind.message()}" }
   }

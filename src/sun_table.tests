@@ -164,3 +164,37 @@ test "a sunset is refused before 10:00 and read from then on, however its row is
     }
   }
 }
+
+table Note | text: Str    | is_left_open: Bool {
+  plain    | `wet`        | false
+  quoted   | `"a,b;c|d"`  | false
+  doubled  | `"6"" pots"` | false
+  ditto    | `"`          | true
+  opened   | `"wet,`      | true
+  inches   | `"6""`       | true
+}
+
+test "each line gives a day, or the first that leaves a quote open is refused" (
+  notes: [Note; 4],
+  place: Place,
+  is_padded: Bool,
+  has_last_ending: Bool,
+) {
+  (separator, ending) = (each(",", ";", "\t", "|"), each("\n", "\r\n", "\n\n"))
+  padding = if is_padded and separator != "\t" { "\t" } else { "" }
+  var lines = List<Text>()
+  for index, note in notes {
+    row = if index == 0 { "date sunrise sunset" } else { "2027-06-0{index} 05:30 20:45" }
+    var cells = row.words().map(cell => "{padding}{cell}{padding}")
+    cells.insert(place, note.text)
+    lines.push(cells.join(separator))
+  }
+
+  text = lines.join(ending) + if has_last_ending { ending } else { "" }
+  if notes.find_where(note => note.is_left_open) is some(index) {
+    line = 1 + index * ending.count("\n")
+    expect mistake_in(text) == "{line}: a quote isn't closed on this line"
+  } else {
+    expect parse(text).days.size == 3
+  }
+}
