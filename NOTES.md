@@ -2,9 +2,13 @@
 
 ## Open questions about the spec
 
-- **May a note in the table run over several lines?** We say yes, as CSV does. But then ditto marks
-  (`"`) typed by hand on two rows quote the second row. That's refused as a gap, unless no row
-  follows, and then the last day silently gets no setpoints. We could refuse such notes.
+- **Does a line of the table end only at LF or CR LF?** We say yes, so a quoted note may still hold
+  another kind of break, such as CR alone or U+2028. If one of those stood between two last rows
+  with ditto marks, an editor could show a day that we read as a note. We could refuse such breaks,
+  as in the schedule, but that would refuse some notes that are harmless.
+- **Should a table with a tab on both sides of each comma be read by its commas?** Either one splits
+  its headings, so we may take the tabs, and then refuse a quoted cell that's next to a comma. We
+  could try both, but that would change the answer for files that are refused today.
 - **Should a file that isn't UTF-8 be read anyway?** One `°` that's saved as Windows-1252, even in a
   comment, has the file refused with no line named. We could read that encoding too.
 
@@ -19,6 +23,7 @@
    If they only share it because the clock jumped, the one with the latest time wins.
 6. Every minute of every day in my table gets exactly one setpoint, in order.
 7. If my schedule or my table has a mistake, I'm told where, and get no setpoints at all.
+8. If my table is accepted, every line of it that shows a day gets that day's setpoints.
 
 ## Other rules
 

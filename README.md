@@ -68,6 +68,9 @@ The dates of clock changes are built in, so a change in the law needs a newer bu
 It's CSV, with a row for each day, in order and with no gaps. Columns are found by their headings,
 and others are ignored. Semicolons or tabs may stand for the commas.
 
+Each row is one line, and so are the headings. A quoted cell may hold separators and doubled quotes.
+One that isn't closed on its line, such as a ditto mark (`"`), is a mistake in any column.
+
 Times are on the 24-hour clock, and a sunset earlier than `10:00`, such as `8:45`, is a mistake. A
 12-hour table whose sunsets are all at 10 pm or later can't be told from a true one.
 

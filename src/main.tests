@@ -91,8 +91,8 @@ const spaced_rules: [Str; 6] = [
 const spaced_days: [Str; 6] = [
   "\u{feff}date,sunrise,sunset,note",
   "",
-  "2027-02-27,07:32,18:14,\"wet,",
-  "windy\"",
+  "2027-02-27,07:32,18:14,\"wet, windy\"",
+  "",
   "2027-02-28,07:30,18:16,",
   "2027-03-01,07:28,18:18,",
 ]

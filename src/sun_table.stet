@@ -21,18 +21,21 @@ pub data SunTable { first: time.Date, days: List<SunDay> } where days.size > 0
 const columns: [Str; 3] = ["date", "sunrise", "sunset"]
 const separators: [csv.Separator; 4] = [',', ';', '\t', '|']
 
+spec fn row_count(lines: [Str]) -> Int { lines.count(line => not line.is_empty()) }
+
 pub fn parse(text: Str) -> SunTable {
   // No line is passed over. There's a day for each one, other than blanks and the headings.
-  claim if succeeds {
-    text.lines().count(line => not line.is_empty()) == 1 + result.days.size
-  }
+  claim if succeeds { row_count(text.lines()) == 1 + result.days.size }
 
   read_rows(text) catch csv.ParseError(error) {
-    fail Mistake { line: error.line, message: "{error.kind.message()}" }
+    place = if error.kind is :unclosed_quote { " on this line" } else { "" }
+    fail Mistake { line: error.line, message: "{error.kind.message()}{place}" }
   }
 }
 
 fn read_rows(text: Str) -> SunTable {
+  claim if succeeds { row_count(text.lines()) == 1 + result.days.size }
+
   var reader = Reader.new(text, separator_of(text))
   for column in columns {
     copies = reader.headings.count(heading => heading == column)
@@ -41,7 +44,7 @@ fn read_rows(text: Str) -> SunTable {
     }
 
     if copies > 1 {
-      fail csv.ParseError { line: reader.line(), kind: :duplicate_column }
+      fail csv.ParseError { line: reader.line, kind: :duplicate_column }
     }
   }
 
@@ -53,9 +56,11 @@ fn read_rows(text: Str) -> SunTable {
   var days: List<SunDay> = [read_day(reader)]
   var previous = first
   while reader.next() {
+    invariant reader.lines == text.lines() and reader.rows_read() == 1 + days.size
+
     date = read_date(reader)
     if time.days_between(previous, date) != 1 {
-      fail unexpected(reader.line(), "the day after {previous}", "{date}")
+      fail unexpected(reader.line, "the day after {previous}", "{date}")
     }
 
     days.push(read_day(reader))
@@ -74,39 +79,77 @@ fn separator_of(text: Str) -> csv.Separator {
 }
 
 fn headings_found(text: Str, separator: csv.Separator) -> Int {
-  // With the wrong separator, a quoted heading isn't valid CSV.
-  reader = Reader.new(text, separator) catch _ { return 0 }
+  reader = Reader.new(text, separator) catch error {
+    // With the wrong separator, a quoted heading isn't valid CSV. But none can close an open quote.
+    if error.kind is :unclosed_quote { fail error }
+    return 0
+  }
+
   columns.count(column => reader.headings.any(heading => heading == column))
 }
 
-// Finds cells by their headings. Unlike `csv.named_reader`, it lets a heading be repeated.
-type Reader { rows: csv.Reader, headings: List<Text> }
+// Finds cells by their headings. Unlike `csv.named_reader`, it lets a heading be repeated, and
+// reads each line by itself, so that a quote can't take in the rows below it.
+// `line` is the number of the last line that was read, and `row` has its cells.
+type Reader {
+  lines: List<Str>,
+  separator: csv.Separator,
+  headings: List<Text> = [],
+  line: Size = 0,
+  row: List<Text> = [],
+} where line <= lines.size
+
+spec fn Reader.rows_read(self) -> Int { row_count(@lines[..@line]) }
 
 fn Reader.new(text: Str, separator: csv.Separator) -> Reader {
-  var rows = csv.reader(text, separator)
-  headings = if rows.next() { rows.row.map(name => name.trim().lower_ascii()) } else { [] }
-  Reader { rows, headings }
+  var reader = Reader { lines: text.lines(), separator }
+  if reader.next_line() {
+    reader.headings = reader.row.map(name => name.trim().lower_ascii())
+  }
+
+  reader
 }
 
 fn Reader.next(edit self) -> Bool {
-  if not @rows.next() { return false }
-  if @rows.row.size != @headings.size {
-    fail csv.ParseError { line: @line(), kind: :wrong_cell_count }
-  }
+  if not @next_line() { return false }
+  if @row.size != @headings.size { fail csv.ParseError { line: @line, kind: :wrong_cell_count } }
 
   true
 }
 
-fn Reader.line(self) -> Size { @rows.line }
+// Reads the next line that isn't empty. Returns false if there's none.
+fn Reader.next_line(edit self) -> Bool {
+  claim if succeeds {
+    @rows_read() == (old self).rows_read() + if result { 1 } else { 0 }
+  }
+
+  claim if succeeds and not result { @line == @lines.size }
+
+  while @line < @lines.size {
+    invariant @rows_read() == (old self).rows_read()
+
+    source = @lines[@line]
+    @line += 1
+    if source.is_empty() { continue }
+
+    // `csv.reader` would allow a byte-order mark on every line.
+    var cells = csv.reader_with_blank_lines(source, @separator)
+    _ = cells.next() catch error { fail csv.ParseError { ..error, line: @line } }
+    @row = cells.row
+    return true
+  }
+
+  false
+}
 
 fn Reader.cell(self, column: Str) -> Text {
   index = @headings.find_where(heading => heading == column) else panic("the headings were checked")
-  @rows.row[index].trim()
+  @row[index].trim()
 }
 
 fn read_date(reader: Reader) -> time.Date {
   text = reader.cell("date")
-  time.Date.parse(text) else fail unexpected(reader.line(), "a date such as 2027-03-01", text)
+  time.Date.parse(text) else fail unexpected(reader.line, "a date such as 2027-03-01", text)
 }
 
 fn read_day(reader: Reader) -> SunDay {
@@ -116,7 +159,7 @@ fn read_day(reader: Reader) -> SunDay {
   // We don't guess, since this could as well be swapped columns or a 12-hour clock.
   if sunrise is some(rises) and sunset is some(sets) and sets <= rises {
     wanted = "a sunset after sunrise (write 18:30 for 6:30 pm, and 24:10 for ten past midnight)"
-    fail unexpected(reader.line(), wanted, reader.cell("sunset"))
+    fail unexpected(reader.line, wanted, reader.cell("sunset"))
   }
 
   SunDay { sunrise, sunset }
@@ -126,7 +169,7 @@ fn read_sunset(reader: Reader) -> Sunset? {
   minutes = try read_time(reader, "sunset", 2 * minutes_per_day)
   if minutes >= earliest_sunset { return minutes }
   advice = "use the 24-hour clock, and 24:03 for a sunset after midnight"
-  fail unexpected(reader.line(), "a sunset at 10:00 or later ({advice})", reader.cell("sunset"))
+  fail unexpected(reader.line, "a sunset at 10:00 or later ({advice})", reader.cell("sunset"))
 }
 
 fn read_time(reader: Reader, column: Str, end: Int) -> SunTime? {
@@ -135,5 +178,5 @@ fn read_time(reader: Reader, column: Str, end: Int) -> SunTime? {
   text = reader.cell(column)
   if text == "none" { return none }
   if parse_time(text) is some(minutes) and minutes < end { return minutes }
-  fail unexpected(reader.line(), "a {column} from 00:00 to {end / 60 - 1}:59, or none", text)
+  fail unexpected(reader.line, "a {column} from 00:00 to {end / 60 - 1}:59, or none", text)
 }

@@ -85,7 +85,7 @@ test "a table that could be read in two ways is refused" {
     == "1: two columns have the same name"
   expect mistake_in(
     "date,sunrise,sunset,note\n2027-03-01,06:00,18:00,\"wet\n2027-03-02,06:00,18:00,"
-  ) == "2: a quote isn't closed"
+  ) == "2: a quote isn't closed on this line"
 }
 
 test "columns that are ignored may share a heading" {
@@ -110,7 +110,6 @@ table Piece | text: Str {
   tab       | "\t"
   bar       | "|"
   quote     | "\""
-  new_line  | "\n"
 }
 
 type Cell = List<Piece> where it.size <= 8
@@ -185,7 +184,7 @@ test "each line gives a day, or the first that leaves a quote open is refused" (
   var lines = List<Text>()
   for index, note in notes {
     row = if index == 0 { "date sunrise sunset" } else { "2027-06-0{index} 05:30 20:45" }
-    var cells = row.words().map(cell => "{padding}{cell}{padding}")
+    var cells = row.words().map(cell => "{padding}{cell}")
     cells.insert(place, note.text)
     lines.push(cells.join(separator))
   }
@@ -197,4 +196,12 @@ test "each line gives a day, or the first that leaves a quote open is refused" (
   } else {
     expect parse(text).days.size == 3
   }
+}
+
+// NOTES.md asks the owner whether the commas should be tried as well.
+test "a table whose headings are split by both tabs and commas may be read by its tabs" {
+  text = "note,\tdate\t,\tsunrise\t,\tsunset\t\nwet,\t2027-06-01\t,\t05:30\t,\t20:45\t\n"
+  expect parse(text).days == [SunDay { sunrise: 330, sunset: 1245 }]
+  expect mistake_in("{text}\"a,b;c|d\",\t2027-06-02\t,\t05:30\t,\t20:45\t")
+    == "3: there's text after a cell's closing quote"
 }
