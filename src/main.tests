@@ -129,14 +129,6 @@ test "a stray letter on any line of either file is reported there" with scenario
   })
 }
 
-test "a file that isn't UTF-8 is refused" with scenarios {
-  with_tool(() => {
-    write_file("latin", concat(["at 06:00 ramp to 18 over 1h # ", [0xb0], "C\n"]))
-    expect run_command(each("latin sun", "rules latin"))
-      == CommandResult { exit_code: 2, stderr: "setpoints: \"latin\": it isn't UTF-8 text\n" }
-  })
-}
-
 const day_and_night = "at sunrise - 1h ramp to 21 over 1h\nat sunset ramp to 15 over 2h\n"
 
 fn run_on(rules: [u8], sun: [u8]) -> CommandResult {
@@ -202,5 +194,15 @@ test "a quoted cell on one line may hold separators and doubled quotes" with sce
   sun = "date,sunrise,sunset,\"note, in °C\"\r\n2027-06-01,05:30,20:45,\"6\"\" pots, 21 °C\"\r\n"
   with_tool(() => {
     expect run_on(day_and_night, sun) == one_day("2027-06-01", 330, 1245)
+  })
+}
+
+test "a degree sign in Windows-1252 is a mistake on its line" with scenarios {
+  rules = concat(["at 06:00 ramp to 18 over 1h\n# in ", [0xb0], "C\n"])
+  sun = concat(["date,sunrise,sunset,max ", [0xb0], "C\n2027-06-01,05:30,20:45,24\n"])
+  message = "this line isn't UTF-8 text. Save the file as UTF-8"
+  with_tool(() => {
+    expect run_on(rules, three_days) == refusal("rules:2: {message}")
+    expect run_on(tomatoes, sun) == refusal("sun:1: {message}")
   })
 }
