@@ -206,3 +206,45 @@ test "a degree sign in Windows-1252 is a mistake on its line" with scenarios {
     expect run_on(tomatoes, sun) == refusal("sun:1: {message}")
   })
 }
+
+const invalid_utf8: List<List<u8>> = [
+  [0xb0],                    // It continues no character.
+  [0xe2, 0x82],              // It's cut short.
+  [0xc0, 0x8a],              // It's an overlong LF.
+  [0xed, 0xa0, 0x80],        // It's a surrogate.
+  [0xf4, 0x90, 0x80, 0x80],  // It's beyond Unicode.
+  [0xff, 0xfe],              // It's the byte-order mark of UTF-16.
+]
+
+test "the first invalid byte's line is reported, ahead of any other mistake" with scenarios {
+  // This is neither a schedule nor a table, and only its LFs count as line ends.
+  text = "\u{feff}°C\r\n\n\"a\rb\u{2028}c\n🍅\n"
+  (invalid, has_another) = (invalid_utf8[each(0..invalid_utf8.size)], each(true, false))
+  with_tool(() => {
+    var line = 1
+    for at in 0..=text.size {
+      before = text.slice(0, at) else continue
+      if before.ends_with("\n") { line += 1 }
+      var spoiled = concat([before, invalid, text[at..]])
+      if has_another { spoiled.extend(['\n', 0xb0]) }
+
+      message = "{line}: this line isn't UTF-8 text. Save the file as UTF-8"
+      expect run_on(spoiled, three_days) == refusal("rules:{message}")
+      expect run_on(tomatoes, spoiled) == refusal("sun:{message}")
+    }
+  })
+}
+
+test "a missing file comes first, then the schedule's mistake, then the table's" with scenarios {
+  mistakes: List<List<u8>> = [['"'], [0xb0]]
+  (rules, sun) = (mistakes[each(0, 1)], mistakes[each(0, 1)])
+  with_tool(() => {
+    outcome = run_on(rules, sun)
+    expect outcome.exit_code == 1 and outcome.stdout == ""
+    expect outcome.stderr.starts_with("setpoints: rules:1: ")
+    for command in ["rules x", "x sun"] {
+      expect run_command(command)
+        == CommandResult { exit_code: 2, stderr: "setpoints: \"x\": no such file or folder\n" }
+    }
+  })
+}
