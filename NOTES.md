@@ -9,8 +9,6 @@
 - **Should a table with a tab on both sides of each comma be read by its commas?** Either one splits
   its headings, so we may take the tabs, and then refuse a quoted cell that's next to a comma. We
   could try both, but that would change the answer for files that are refused today.
-- **Should a file that isn't UTF-8 be read anyway?** One `°` that's saved as Windows-1252, even in a
-  comment, has the file refused with no line named. We could read that encoding too.
 
 ## Rules that must always hold
 
@@ -27,10 +25,11 @@
 
 ## Other rules
 
-- Only the first mistake is reported, and the schedule is checked before the table.
+- Only the first mistake is reported, and the schedule is checked before the table. Within a file,
+  bytes that aren't UTF-8 come ahead of any other mistake. Lines are counted by their LFs, from 1.
+- A file that can't be read is reported ahead of any mistake in the other.
 - Both files are UTF-8, and may have a byte-order mark and CR LF line ends. Any other line break
-  within a schedule's line, such as CR alone or U+2028, is a mistake, even in a comment. A file that
-  isn't UTF-8 counts as one that can't be read.
+  within a schedule's line, such as CR alone or U+2028, is a mistake, even in a comment.
 - The schedule's words and the table's `none` are lower case. The table's headings may be any case.
 - A table can't have two `date`, `sunrise` or `sunset` columns, but other headings may be repeated.
   Every row needs a cell for each heading. A bar, `|`, may also stand for the commas.

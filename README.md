@@ -16,6 +16,8 @@ It prints CSV, with a row for each minute of each day in the sun table:
 It exits with 1 for a mistake in either file, and then says where it is and prints no setpoints. It
 exits with 2 for a wrong command line or a file that can't be read, and with 3 if output was lost.
 
+Both files have to be UTF-8. Bytes that aren't are a mistake on the line of the first one.
+
 ## The schedule
 
     # Tomatoes, in °C

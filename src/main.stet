@@ -3,7 +3,7 @@ import cli
 import io
 import system
 import ./plan { Plan }
-import ./reading { Mistake }
+import ./reading { Mistake, decode }
 import ./report
 import ./schedule
 import ./sun_table
@@ -19,14 +19,14 @@ Options is cli.Cli { schedule as "SCHEDULE", sun_table as "SUN_TABLE" }
 // The ways that a run can fail. Each one holds the message for the user.
 type Failure = mistake(Text) | read_failed(Text) | write_failed(Text)
 
-fn read_file(file: cli.File) -> Text {
+fn read_file(file: cli.File) -> List<u8> {
   claim if succeeds {
-    any io.read_text(path, _) returned text { identical(path, file.path()) and text == result }
+    any io.read(path, _) returned contents { identical(path, file.path()) and contents == result }
   }
 
-  claim if fails { io.read_text failed _ }
+  claim if fails { io.read failed _ }
 
-  io.read_text(file.path()) catch e { fail Failure.read_failed("{e}") }
+  io.read(file.path()) catch e { fail Failure.read_failed("{e}") }
 }
 
 fn mistake_in(file: cli.File, mistake: Mistake) -> Failure {
@@ -39,11 +39,11 @@ fn read_plan(options: Options) -> Plan {
   claim if succeeds {
     any schedule.parse(schedule_text) returned rules {
       any sun_table.parse(sun_text) returned sun {
-        (any read_file(file) returned text {
-          identical(file, options.schedule) and text == schedule_text
+        (any read_file(file) returned contents {
+          identical(file, options.schedule) and contents == schedule_text.bytes
         })
-          and (any read_file(file) returned text {
-            identical(file, options.sun_table) and text == sun_text
+          and (any read_file(file) returned contents {
+            identical(file, options.sun_table) and contents == sun_text.bytes
           })
           and result.follows(rules, sun)
       }
@@ -52,13 +52,17 @@ fn read_plan(options: Options) -> Plan {
 
   // It refuses nothing of its own accord.
   claim if fails {
-    read_file failed _ or schedule.parse failed _ or sun_table.parse failed _ or Plan.new failed _
+    read_file failed _
+      or decode failed _
+      or schedule.parse failed _
+      or sun_table.parse failed _
+      or Plan.new failed _
   }
 
-  schedule_text = read_file(options.schedule)
-  sun_text = read_file(options.sun_table)
-  rules = schedule.parse(schedule_text) catch e { fail mistake_in(options.schedule, e) }
-  sun = sun_table.parse(sun_text) catch e { fail mistake_in(options.sun_table, e) }
+  schedule_bytes = read_file(options.schedule)
+  sun_bytes = read_file(options.sun_table)
+  rules = schedule.parse(decode(schedule_bytes)) catch e { fail mistake_in(options.schedule, e) }
+  sun = sun_table.parse(decode(sun_bytes)) catch e { fail mistake_in(options.sun_table, e) }
   Plan.new(rules, sun) catch e { fail mistake_in(options.schedule, e) }
 }
 

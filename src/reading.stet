@@ -8,6 +8,16 @@ pub fn unexpected(line: Size, wanted: Str, found: Str) -> Mistake {
   Mistake { line, message: "expected {wanted}, but found {shown}" }
 }
 
+pub fn decode(contents: [u8]) -> Str {
+  claim succeeds == is_utf8(contents)
+  claim if succeeds { result.bytes == contents }
+
+  if contents.utf8() is some(text) { return text }
+  offset = contents.find_invalid_utf8() else panic("it isn't UTF-8")
+  line = 1 + contents[..offset].count(byte => byte == '\n')
+  fail Mistake { line, message: "this line isn't UTF-8 text. Save the file as UTF-8" }
+}
+
 // Reads H:MM or HH:MM as minutes after midnight. It's up to the caller how late that may be.
 pub fn parse_time(text: Str) -> Size? {
   (hours_text, some(minutes_text)) = text.cut(':') else return none
