@@ -107,6 +107,8 @@ bytes that are printed. They hold for every schedule, table and time zone, withi
   started by the first midnight, which can't happen if a rule has a clock time.
 - **The schedule's lines.** None is passed over, other than blanks and comments, and the rules keep
   the order of their lines.
+- **The table's lines.** An accepted table has as many days as it has lines, other than empty ones
+  and the headings. That each day has its own line's date and times is only tested.
 
 The proofs rely on Stet's libraries for dates, numbers and zones. They don't say that the program
 finishes, or that it can't stop at one of the checks that it makes at run time, on a number's range
@@ -116,7 +118,7 @@ These are only tested:
 
 - Reading the words of a rule and the rows of the table, accepting every file that's right, and
   finding each mistake and its line. Every time and duration is tried, and so are tables with
-  generated extra columns.
+  generated extra columns and open quotes, and files with six kinds of invalid UTF-8.
 - That a comment ends where an editor shows its line to end. Every character is tried.
 - Which exit code a failure gets, and which way a value between two hundredths is rounded.
 - That a zone's name gives the right clock changes, for a few zones.
