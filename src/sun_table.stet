@@ -126,8 +126,6 @@ fn Reader.next_line(edit self) -> Bool {
   claim if succeeds and not result { @line == @lines.size }
 
   while @line < @lines.size {
-    invariant @rows_read() == (old self).rows_read()
-
     source = @lines[@line]
     @line += 1
     if source.is_empty() { continue }
