@@ -205,3 +205,7 @@ test "a table whose headings are split by both tabs and commas may be read by it
   expect mistake_in("{text}\"a,b;c|d\",\t2027-06-02\t,\t05:30\t,\t20:45\t")
     == "3: there's text after a cell's closing quote"
 }
+
+test "a byte-order mark is only allowed on the first line" {
+  expect parse("{headings}\u{feff}2027-03-01,06:00,18:00") fails Mistake { line: some(2), .. }
+}
