@@ -198,7 +198,7 @@ test "each line gives a day, or the first that leaves a quote open is refused" (
   }
 }
 
-// NOTES.md asks the owner whether the commas should be tried as well.
+// The owner has settled that the commas aren't tried as well.
 test "a table whose headings are split by both tabs and commas may be read by its tabs" {
   text = "note,\tdate\t,\tsunrise\t,\tsunset\t\nwet,\t2027-06-01\t,\t05:30\t,\t20:45\t\n"
   expect parse(text).days == [SunDay { sunrise: 330, sunset: 1245 }]
