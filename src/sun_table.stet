@@ -151,7 +151,7 @@ fn read_date(reader: Reader) -> time.Date {
 }
 
 fn read_day(reader: Reader) -> SunDay {
-  sunrise = read_time(reader, "sunrise", minutes_per_day)
+  sunrise = read_time(reader, "sunrise", minutes_per_day, "00:00 to 23:59")
   sunset = read_sunset(reader)
 
   // We don't guess, since this could as well be swapped columns or a 12-hour clock.
@@ -164,17 +164,17 @@ fn read_day(reader: Reader) -> SunDay {
 }
 
 fn read_sunset(reader: Reader) -> Sunset? {
-  minutes = try read_time(reader, "sunset", 2 * minutes_per_day)
+  minutes = try read_time(reader, "sunset", 2 * minutes_per_day, "10:00 to 47:59")
   if minutes >= earliest_sunset { return minutes }
   advice = "use the 24-hour clock, and 24:03 for a sunset after midnight"
   fail unexpected(reader.line, "a sunset at 10:00 or later ({advice})", reader.cell("sunset"))
 }
 
-fn read_time(reader: Reader, column: Str, end: Int) -> SunTime? {
+fn read_time(reader: Reader, column: Str, end: Int, range: Str) -> SunTime? {
   require end <= 2 * minutes_per_day
 
   text = reader.cell(column)
   if text == "none" { return none }
   if parse_time(text) is some(minutes) and minutes < end { return minutes }
-  fail unexpected(reader.line, "a {column} from 00:00 to {end / 60 - 1}:59, or none", text)
+  fail unexpected(reader.line, "a {column} from {range}, or none", text)
 }

@@ -44,9 +44,9 @@ test "a bad cell is refused" {
   expect mistake_in("{headings}2027-03-01,24:00,25:00")
     == `2: expected a sunrise from 00:00 to 23:59, or none, but found "24:00"`
   expect mistake_in("{headings}2027-03-01,06:00,48:00")
-    == `2: expected a sunset from 00:00 to 47:59, or none, but found "48:00"`
+    == `2: expected a sunset from 10:00 to 47:59, or none, but found "48:00"`
   expect mistake_in("{headings}2027-03-01,06:00,")
-    == "2: expected a sunset from 00:00 to 47:59, or none, but found nothing"
+    == "2: expected a sunset from 10:00 to 47:59, or none, but found nothing"
 }
 
 test "a sunset has to be after its sunrise" {
