@@ -145,11 +145,35 @@ fn reading_on(sun: SunTable, row: Int, minutes: Int) -> Reading {
   Reading { minutes: (sun.first.day_number() + row) * minutes_per_day + minutes }
 }
 
-// Returns none if the day doesn't have the sunrise or sunset that the rule is tied to.
+// When a rule starts. `delay` is as in a Firing.
+data Start { minute: Minute, delay: Size }
+
+// Times that the clock skipped share a minute, but keep their order.
+fn Start.is_before(self, other: Start) -> Bool {
+  @minute < other.minute or (@minute == other.minute and @delay > other.delay)
+}
+
+// Returns none if the day doesn't have the sunrise or sunset that the rule is tied to, unless the
+// rule has a `not after` time.
 fn firing_of(schedule: Schedule, sun: SunTable, rule: Rule, row: Int) -> Firing? {
   claim (result is none) == (anchor_time(rule, sun, row) is none)
   claim if result is some(firing) { is_firing_of(firing, schedule, sun, rule, row) }
 
+  // Limits keep to the clock on the rule's own date, even beyond the table.
+  clock = schedule.clock
+  earliest = rule.limits.not_before.map(time => start_at(clock, reading_on(sun, row, time), 0))
+  latest = rule.limits.not_after.map(time => start_at(clock, reading_on(sun, row, time), 0))
+
+  var start = usual_start(clock, sun, rule, row) else try latest
+  if earliest is some(limit) and start.is_before(limit) { start = limit }
+  if latest is some(limit) and limit.is_before(start) { start = limit }
+
+  Start { minute, delay } = start
+  Firing { minute, line: rule.line, target: rule.target, ramp: rule.ramp, delay }
+}
+
+// Returns when the rule would start if it had no limits.
+fn usual_start(clock: WallClock, sun: SunTable, rule: Rule, row: Int) -> Start? {
   // Beyond the table, the nearest row's sun comes round every 24 real hours, on any clock.
   nearest = row.clamp(0, sun.days.size - 1)
   day = sun.days[nearest]
@@ -160,11 +184,14 @@ fn firing_of(schedule: Schedule, sun: SunTable, rule: Rule, row: Int) -> Firing?
     :sun(:sunset, offset) => (reading_on(sun, nearest, try day.sunset), beyond + offset)
   }
 
-  clock = schedule.clock
+  start_at(clock, due, offset)
+}
+
+fn start_at(clock: WallClock, due: Reading, offset: Int) -> Start {
   reached = clock.reaches(due)
 
   // An offset is in real minutes, so it never lands on a skipped time. It can carry the rule into
   // the day before or after.
   delay = if offset == 0 { clock.reading_at(reached).minutes - due.minutes } else { 0 }
-  Firing { minute: reached + offset, line: rule.line, target: rule.target, ramp: rule.ramp, delay }
+  Start { minute: reached + offset, delay }
 }

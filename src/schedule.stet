@@ -2,19 +2,33 @@
 //
 //   zone   = "timezone" name
 //   rule   = "at" anchor "ramp" "to" temperature "over" span
-//   anchor = H:MM | ("sunrise" | "sunset") [("+" | "-") span]
+//   anchor = H:MM | ("sunrise" | "sunset") [("+" | "-") span] limits
+//   limits = ["not" "before" H:MM] ["not" "after" H:MM]
 //   span   = 45m | 2h | 1h30m
 import scan
 import unicode
+import ./limit { Limit, Limits }
 import ./ramp { Degrees, Span, Temperature, minutes_per_day }
 import ./reading { Mistake, parse_time, unexpected }
 import ./wall_clock { WallClock }
 
-pub type SunEvent = sunrise | sunset
+// A limit's day is chosen as if the sun always rose and set at its typical time.
+pub table SunEvent | typical_time: ClockTime {
+  sunrise          | 6 * 60
+  sunset           | 18 * 60
+}
+
 pub type ClockTime = Int where 0 <= it < minutes_per_day
 pub type Offset = Int where -minutes_per_day <= it <= minutes_per_day
 pub type Anchor = clock(ClockTime) | sun(SunEvent, Offset)
-pub data Rule { line: Size, anchor: Anchor, target: Temperature, ramp: Span }
+
+pub data Rule {
+  line: Size,
+  anchor: Anchor,
+  limits: Limits = Limits {},
+  target: Temperature,
+  ramp: Span,
+}
 
 pub type Schedule { pub readonly rules: List<Rule>, pub readonly clock: WallClock }
   // Ties go by line, so no two rules may share one.
@@ -57,7 +71,7 @@ pub fn parse(text: Str) -> Schedule {
     match line.word() {
       "at" => rules.push(line.rule())
       "timezone" if clock is :steady => clock = line.zone()
-      "timezone" => fail Mistake { line: line.number, message: "the timezone was already given" }
+      "timezone" => fail line.mistake("the timezone was already given")
       other => fail unexpected(line.number, `"at" or "timezone"`, other)
     }
 
@@ -88,10 +102,20 @@ type Line { number: Size, scanner: scan.Scanner }
 const blanks = ascii_set(" \t")
 const blanks_and_signs = ascii_set(" \t+-")
 
+fn Line.mistake(self, message: Str) -> Mistake { Mistake { line: @number, message } }
+
 // Returns the next word, which is empty at the end of the line.
 fn Line.word(edit self) -> Text {
   @scanner.skip_while(blanks)
   @scanner.eat_until_one_of(blanks)
+}
+
+// Reads the next word only if it's this one.
+fn Line.eat(edit self, keyword: Str) -> Bool {
+  var ahead = self
+  if ahead.word() != keyword { return false }
+  self = ahead
+  true
 }
 
 fn Line.keyword(edit self, keyword: Str) {
@@ -111,11 +135,12 @@ fn Line.zone(edit self) -> WallClock {
 
 fn Line.rule(edit self) -> Rule {
   anchor = @anchor()
+  limits = @limits(anchor)
   @keyword("ramp")
   @keyword("to")
   target = @temperature()
   @keyword("over")
-  Rule { line: @number, anchor, target, ramp: @span() }
+  Rule { line: @number, anchor, limits, target, ramp: @span() }
 }
 
 fn Line.anchor(edit self) -> Anchor {
@@ -128,12 +153,42 @@ fn Line.anchor(edit self) -> Anchor {
 
   _ = @scanner.eat_until_one_of(blanks)
   word = @scanner.text_since(start)
-  if parse_time(word) is some(minutes) and minutes < minutes_per_day { return :clock(minutes) }
+  if parse_clock_time(word) is some(minutes) { return :clock(minutes) }
   fail unexpected(@number, "sunrise, sunset or a time from 00:00 to 23:59", word)
 }
 
 fn Line.offset(edit self) -> Offset {
   if @scanner.eat_token("+") { @span() } else if @scanner.eat_token("-") { -@span() } else { 0 }
+}
+
+fn Line.limits(edit self, anchor: Anchor) -> Limits {
+  var not_before: Limit? = none, not_after: Limit? = none
+  while @eat("not") {
+    :sun(event, offset) = anchor else fail @mistake("only a sunrise or a sunset can have a limit")
+    typical = event.typical_time + offset
+    match @word() {
+      "before" if not_before is not none => fail @mistake(`"not before" was already given`)
+      "after" if not_after is not none => fail @mistake(`"not after" was already given`)
+      "before" if not_after is not none => fail @mistake(`"not before" has to come first`)
+      "before" => not_before = limit.nearest_to(typical, @clock_time())
+      "after" => not_after = limit.nearest_to(typical, @clock_time())
+      other => fail unexpected(@number, `"before" or "after"`, other)
+    }
+  }
+
+  if not limit.are_in_order(not_before, not_after) {
+    fail @mistake(
+      `"not before" means a later time than "not after". Each means the time nearest to where `
+        + "the rule would start if the sun rose at 06:00 and set at 18:00"
+    )
+  }
+
+  Limits { not_before, not_after }
+}
+
+fn Line.clock_time(edit self) -> ClockTime {
+  word = @word()
+  parse_clock_time(word) else fail unexpected(@number, "a time from 00:00 to 23:59", word)
 }
 
 fn Line.temperature(edit self) -> Temperature {
@@ -148,6 +203,8 @@ fn Line.span(edit self) -> Span {
   word = @word()
   parse_span(word) else fail unexpected(@number, "a duration up to 24h, such as 45m or 1h30m", word)
 }
+
+fn parse_clock_time(word: Str) -> ClockTime? { ClockTime.of(try parse_time(word)) }
 
 fn parse_span(word: Str) -> Span? {
   (hours_text, after_hours) = word.cut('h')

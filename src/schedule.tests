@@ -136,3 +136,71 @@ test "a line break that has nothing after it hides nothing, and is allowed" {
   ending = each("\u{2028}", "\u{c}")
   expect parse("{ending}\nat sunset ramp to 14 over 1h # night{ending}\n").rules.size == 1
 }
+
+fn limits_of(anchor: Str) -> Limits { parse("at {anchor} ramp to 18 over 1h").rules[0].limits }
+
+test "a sun rule may have either limit, or both, and they may be equal" {
+  expect limits_of("sunrise") == Limits {}
+  expect limits_of("sunrise-1h not after 5:45") == Limits { not_after: 345 }
+  expect limits_of("sunset\tnot  before 18:00") == Limits { not_before: 1080 }
+  expect limits_of("sunset not before 18:00 not after 18:00")
+    == Limits { not_before: 1080, not_after: 1080 }
+}
+
+test "a limit may mean the coming night, or the evening before" {
+  expect limits_of("sunset + 3h not before 22:00 not after 01:00")
+    == Limits { not_before: 1320, not_after: 1500 }
+  expect limits_of("sunrise - 6h not before 23:00") == Limits { not_before: -60 }
+}
+
+test "every limit means its nearest time, or the later of two that are as near" {
+  (anchor, typical) = each(
+    ("sunrise - 24h", -1080),
+    ("sunrise - 6h1m", -1),
+    ("sunrise", 360),
+    ("sunset", 1080),
+    ("sunset + 24h", 2520),
+  )
+
+  for minutes in 0..1440 {
+    word = "{minutes / 60}:{(minutes % 60).zero_pad(2)}"
+    times = [-2, -1, 0, 1, 2].map(day => day * 1440 + minutes)
+    nearest = times.min_by(time => ((time - typical).abs(), -time)) else panic("there are five")
+    expect limits_of("{anchor} not before {word} not after {word}")
+      == Limits { not_before: nearest, not_after: nearest }
+  }
+}
+
+test "a limit that's on a clock time, repeated or misplaced is refused" {
+  (anchor, message) = each(
+    ("06:00 not before 05:00", "only a sunrise or a sunset can have a limit"),
+    ("06:00 not after 07:00", "only a sunrise or a sunset can have a limit"),
+    ("sunrise not before 05:00 not before 05:00", `"not before" was already given`),
+    ("sunrise not before 05:00 not after 07:00 not after 08:00", `"not after" was already given`),
+    ("sunrise not after 07:00 not before 05:00", `"not before" has to come first`),
+    ("sunrise not after 07:00 - 1h", `expected "ramp", but found "-"`),
+    ("sunrise not 07:00", `expected "before" or "after", but found "07:00"`),
+    ("sunrise notafter 07:00", `expected "ramp", but found "notafter"`),
+  )
+
+  expect mistake_in("\nat {anchor} ramp to 18 over 1h") == "2: {message}"
+  expect mistake_in("at sunrise ramp to 18 over 1h not after 07:00")
+    == `1: expected the end of the line, but found "not"`
+}
+
+test "a limit's time has to be from 00:00 to 23:59" {
+  word = each("24:00", "6:60", "sunrise", "1h", "ramp")
+  expect mistake_in("at sunset not {each("before", "after")} {word} ramp to 18 over 1h")
+    == "1: expected a time from 00:00 to 23:59, but found \"{word}\""
+}
+
+test "limits that cross are refused, going by the times that they mean" {
+  anchor = each(
+    "sunrise not before 06:01 not after 06:00",
+    "sunset + 3h not before 01:00 not after 22:00",
+    "sunrise not before 05:00 not after 18:01",
+  )
+
+  expect mistake_in("at {anchor} ramp to 18 over 1h")
+    .starts_with(`1: "not before" means a later time than "not after". `)
+}
