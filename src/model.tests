@@ -7,7 +7,16 @@ import ./main
 
 type Anchor = clock | before_sunrise | after_sunrise | before_sunset | after_sunset
 type Hundredths = Int where -99_999 <= it <= 99_999
-data Rule { anchor: Anchor, time: Int, target: Hundredths, ramp: Int }
+
+data Rule {
+  anchor: Anchor,
+  time: Int,
+  target: Hundredths,
+  ramp: Int,
+  not_before: Int? = none,
+  not_after: Int? = none,
+}
+
 data Day { sunrise: Int?, sunset: Int? }
 
 // As it's about to show `time` on `date`, the clock moves by `shift`. Until then, it's `offset`
@@ -76,7 +85,11 @@ fn Rule.source(self) -> Text {
     :after_sunset => "sunset + {@time}m"
   }
 
-  "at {anchor} ramp to {degrees_text(@target)} over {@ramp}m\n"
+  var limits = ""
+  if @not_before is some(time) { limits.add(" not before {clock_text(time)}") }
+  if @not_after is some(time) { limits.add(" not after {clock_text(time)}") }
+
+  "at {anchor}{limits} ramp to {degrees_text(@target)} over {@ramp}m\n"
 }
 
 fn schedule_source(rules: [Rule], clock: Clock) -> Text {
@@ -105,23 +118,59 @@ fn Rule.due_on(self, day: Day) -> (Int, Int)? {
 }
 
 // `time` is what the clock shows as the rule starts, or else the skipped time that it was set for.
-data Start { rule: Rule, time: Int }
+data Start { rule: Rule, now: Int, time: Int }
+
+fn Rule.usual_start(self, index: Int, days: [Day], clock: Clock) -> Start? {
+  row = if index < 0 { 0 } else if index >= days.size { days.size - 1 } else { index }
+  (time_of_day, offset) = try @due_on(days[row])
+
+  // The clock has a time on any date, but the sun's is only known on the table's.
+  date = if @anchor is :clock { index } else { row }
+  wait = offset + (index - date) * 1440
+  now = clock.wait_for(date * 1440 + time_of_day) + wait
+  time = if wait == 0 { date * 1440 + time_of_day } else { clock.shows(now) }
+  Start { rule: self, now, time }
+}
+
+// Looks further and further from the rule's start on a day from 06:00 to 18:00, later side first.
+fn Rule.meaning_of(self, limit: Int) -> Int {
+  (sun, offset) = @due_on(Day { sunrise: 360, sunset: 1080 }) else panic("that day has both")
+  for distance in 0..=720 {
+    for time in [sun + offset + distance, sun + offset - distance] {
+      if time.floor_mod(1440) == limit { return time }
+    }
+  }
+
+  panic("every time of day was tried")
+}
+
+fn Rule.start(self, index: Int, days: [Day], clock: Clock) -> Start? {
+  earliest = @not_before.map(limit => index * 1440 + @meaning_of(limit))
+  latest = @not_after.map(limit => index * 1440 + @meaning_of(limit))
+  usual = @usual_start(index, days, clock)
+    else return Start { rule: self, now: clock.wait_for(try latest), time: try latest }
+
+  var now = usual.now, time = usual.time
+  if earliest is some(limit) {
+    (now, time) = (max(now, clock.wait_for(limit)), max(time, limit))
+  }
+
+  if latest is some(limit) {
+    (now, time) = (min(now, clock.wait_for(limit)), min(time, limit))
+  }
+
+  is_jump = clock.shows(now) > clock.shows(now - 1) + 1
+  Start { rule: self, now, time: if is_jump { time } else { clock.shows(now) } }
+}
 
 // Returns the rule that wins each minute in which any is due.
 fn starts(rules: [Rule], days: [Day], clock: Clock) -> Map<Int, Start> {
   var winners = Map<Int, Start>()
   for rule in rules {
     for index in -7..days.size + 3 {
-      row = if index < 0 { 0 } else if index >= days.size { days.size - 1 } else { index }
-      (time_of_day, offset) = rule.due_on(days[row]) else continue
-
-      // The clock has a time on any date, but the sun's is only known on the table's.
-      date = if rule.anchor is :clock { index } else { row }
-      wait = offset + (index - date) * 1440
-      now = clock.wait_for(date * 1440 + time_of_day) + wait
-      time = if wait == 0 { date * 1440 + time_of_day } else { clock.shows(now) }
-      if winners.get(now) is some(other) and other.time > time { continue }
-      winners[now] = Start { rule, time }
+      start = rule.start(index, days, clock) else continue
+      if winners.get(start.now) is some(other) and other.time > start.time { continue }
+      winners[start.now] = start
     }
   }
 
@@ -272,4 +321,66 @@ test "each clock change matches the model, wherever it comes in the table" with 
   sunrise = change.near(each(0, 1))
   days = [0, 1].map(late => Day { sunrise, sunset: max(sunrise + 540, 600) + 120 * late })
   expect_same_as_model(rules, days, :changing(change, each(-1..=2)))
+}
+
+// Gives a sun rule these limits, in whichever order is allowed.
+fn Rule.limited(self, one: Int?, other: Int?) -> Rule {
+  if @anchor is :clock { return self }
+  if one is some(first) and other is some(second) and @meaning_of(first) > @meaning_of(second) {
+    return Rule { ..self, not_before: other, not_after: one }
+  }
+
+  Rule { ..self, not_before: one, not_after: other }
+}
+
+data LimitedGridRule { base: GridRule, not_before: Minutes?, not_after: Minutes? }
+type LimitedGridRules = List<LimitedGridRule> where 1 <= it.size <= 5
+
+fn LimitedGridRule.rule(self) -> Rule {
+  @base.rule().limited(@not_before?.count(), @not_after?.count())
+}
+
+test "rules with limits match the model" (rules: LimitedGridRules, days: GridDays) with scenarios {
+  set_time_limit(120s)
+  expect_same_as_model(rules.map(rule => rule.rule()), days.map(day => day.day()), :steady)
+}
+
+data LimitedNearRule { base: NearRule, not_before: Step?, not_after: Step? }
+type LimitedNearRules = List<LimitedNearRule> where 1 <= it.size <= 5
+
+fn LimitedNearRule.rule(self, change: Change) -> Rule {
+  not_before = @not_before.map(step => change.near(step))
+  @base.rule(change).limited(not_before, @not_after.map(step => change.near(step)))
+}
+
+test "limits near a clock change match the model" (
+  change: Change,
+  row: Row,
+  rules: LimitedNearRules,
+  days: NearDays,
+) with scenarios {
+  set_time_limit(120s)
+  expect_same_as_model(
+    rules.map(rule => rule.rule(change)),
+    days.map(day => day.day(change)),
+    :changing(change, row),
+  )
+}
+
+// Generated limits seldom tie at a jump. Here the limits and the sunrise fall on each side of a
+// clock rule that's half an hour into the change.
+test "each limit's tie at a clock change matches the model" with scenarios {
+  set_time_limit(120s)
+  change = each(Change.spring, Change.autumn)
+  (not_before, not_after): (Step?, Step?) = each((1, none), (none, -3), (-1, 1), (1, 3), (2, 2))
+  sun = Rule {
+    anchor: each(:after_sunrise, :before_sunrise),
+    time: each(0, 60),
+    target: 1000,
+    ramp: 600,
+  }.limited(not_before.map(step => change.near(step)), not_after.map(step => change.near(step)))
+
+  clock = Rule { anchor: :clock, time: 150, target: 2000, ramp: 600 }
+  day = Day { sunrise: each(none, 100, 140, 180, 240), sunset: 1080 }
+  expect_same_as_model([sun, clock], [day], :changing(change, 0))
 }
