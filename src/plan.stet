@@ -60,6 +60,12 @@ pub fn Plan.new(schedule: Schedule, sun: SunTable) -> Plan {
   // A rule with a clock time is always enough, as the message says.
   claim if schedule.rules.any(rule => rule.anchor is :clock(_)) { succeeds }
 
+  if schedule.opening_stage() is some(stage) and sun.first < stage.date {
+    message = "the table begins on {sun.first}, before this first stage. "
+      + "Add rules above this line, or begin the stage earlier"
+    fail Mistake { line: stage.line, message }
+  }
+
   clock = schedule.clock
   start = clock.reaches(reading_on(sun, 0, 0))
   end = clock.passes(reading_on(sun, sun.days.size, 0))
@@ -72,12 +78,23 @@ pub fn Plan.new(schedule: Schedule, sun: SunTable) -> Plan {
       }
     }
 
-    message = "no rule starts on {sun.first}, so there's no setpoint to begin with. "
-      + "Add a rule with a clock time, or begin the table earlier"
-    fail Mistake { line: none, message }
+    fail nothing_to_begin_with(schedule, sun)
   }
 
   Plan { start, end, curve, clock }
+}
+
+// With stages, a clock rule only helps if it's in the right one.
+fn nothing_to_begin_with(schedule: Schedule, sun: SunTable) -> Mistake {
+  message = if schedule.stages.is_empty() {
+    "no rule starts on {sun.first}, so there's no setpoint to begin with. "
+      + "Add a rule with a clock time, or begin the table earlier"
+  } else {
+    "no rule starts before {sun.first}, so there's no setpoint to begin with. "
+      + "Add a rule with a clock time to the stage for the day before, or begin the table earlier"
+  }
+
+  Mistake { line: none, message }
 }
 
 fn curve_of(schedule: Schedule, sun: SunTable) -> Curve {
@@ -138,7 +155,8 @@ fn firings_on(schedule: Schedule, sun: SunTable, row: Int) -> List<Firing> {
     any rule in schedule.rules { is_firing_of(firing, schedule, sun, rule, row) }
   }
 
-  schedule.rules.filter_map(rule => firing_of(schedule, sun, rule, row))
+  rules = schedule.rules_on(sun.first.day_number() + row)
+  rules.filter_map(rule => firing_of(schedule, sun, rule, row))
 }
 
 fn reading_on(sun: SunTable, row: Int, minutes: Int) -> Reading {

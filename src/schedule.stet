@@ -1,11 +1,13 @@
-// The schedule language. Each line is blank, a rule or the zone, and `#` begins a comment.
+// The schedule language. Each line is blank, a rule, a stage or the zone. `#` begins a comment.
 //
 //   zone   = "timezone" name
+//   stage  = "from" YYYY-MM-DD
 //   rule   = "at" anchor "ramp" "to" temperature "over" span
 //   anchor = H:MM | ("sunrise" | "sunset") [("+" | "-") span] limits
 //   limits = ["not" "before" H:MM] ["not" "after" H:MM]
 //   span   = 45m | 2h | 1h30m
 import scan
+import time
 import unicode
 import ./limit { Limit, Limits }
 import ./ramp { Degrees, Span, Temperature, minutes_per_day }
@@ -30,11 +32,39 @@ pub data Rule {
   ramp: Span,
 }
 
-pub type Schedule { pub readonly rules: List<Rule>, pub readonly clock: WallClock }
+// A `from` line. Its rules are those on the lines down to the next one.
+pub data Stage { line: Size, date: time.Date }
+
+// `rules` has every stage's rules. Any that stand above the first `from` have no entry in `stages`.
+pub type Schedule {
+  pub readonly rules: List<Rule>,
+  pub readonly stages: List<Stage>,
+  pub readonly clock: WallClock,
+}
   // Ties go by line, so no two rules may share one.
   claim every i in 0..@rules.size {
     every j in i + 1..@rules.size { @rules[i].line < @rules[j].line }
   }
+
+// Returns the first stage, if no rule stands above it.
+pub fn Schedule.opening_stage(self) -> Stage? {
+  first = try @stages.first()
+  if @rules[0].line < first.line { none } else { first }
+}
+
+// Returns the rules of the stage that a day is in. `day` is a date's day number.
+pub fn Schedule.rules_on(self, day: Int) -> [Rule] {
+  var begun = @stages.partition_point(stage => stage.date.day_number() <= day)
+  if begun == 0 and @opening_stage() is not none { begun = 1 }
+
+  first = if begun == 0 { 0 } else { @rules_above(@stages[begun - 1]) }
+  end = if begun == @stages.size { @rules.size } else { @rules_above(@stages[begun]) }
+  @rules[first..end]
+}
+
+fn Schedule.rules_above(self, stage: Stage) -> Size {
+  @rules.partition_point(rule => rule.line < stage.line)
+}
 
 // Whether a line has more than blanks before its comment.
 spec fn has_code(line: Str) -> Bool { not line.cut('#').0.is_blank() }
@@ -53,7 +83,7 @@ pub fn parse(text: Str) -> Schedule {
     }
   }
 
-  var rules = List<Rule>(), clock = WallClock.steady
+  var rules = List<Rule>(), stages = List<Stage>(), clock = WallClock.steady
   for index, source in text.trim_prefix("\u{feff}").lines() {
     invariant lines[..index].count(line => has_code(line))
       == rules.size + if clock is :steady { 0 } else { 1 }
@@ -70,19 +100,31 @@ pub fn parse(text: Str) -> Schedule {
     var line = Line { number: index + 1, scanner: scan.new(code) }
     match line.word() {
       "at" => rules.push(line.rule())
+      "from" => {
+        end_stage(stages, rules)
+        stages.push(line.stage(stages.last()))
+      }
       "timezone" if clock is :steady => clock = line.zone()
       "timezone" => fail line.mistake("the timezone was already given")
-      other => fail unexpected(line.number, `"at" or "timezone"`, other)
+      other => fail unexpected(line.number, `"at", "from" or "timezone"`, other)
     }
 
     line.end()
   }
 
+  end_stage(stages, rules)
   if rules.is_empty() {
     fail Mistake { line: none, message: "the schedule has no rules" }
   }
 
-  Schedule { rules, clock }
+  Schedule { rules, stages, clock }
+}
+
+// Fails if no rule has been read since the last `from`.
+fn end_stage(stages: [Stage], rules: [Rule]) {
+  stage = stages.last() else return
+  if rules.last() is some(rule) and rule.line > stage.line { return }
+  fail Mistake { line: stage.line, message: "this stage has no rules" }
 }
 
 // The characters other than LF that Unicode counts as ending a line.
@@ -131,6 +173,16 @@ fn Line.end(edit self) {
 fn Line.zone(edit self) -> WallClock {
   word = @word()
   WallClock.named(word) else fail unexpected(@number, "a zone such as Europe/Amsterdam", word)
+}
+
+fn Line.stage(edit self, previous: Stage?) -> Stage {
+  word = @word()
+  date = time.Date.parse(word) else fail unexpected(@number, "a date such as 2027-03-01", word)
+  if previous is some(stage) and date <= stage.date {
+    fail unexpected(@number, "a date after {stage.date}", word)
+  }
+
+  Stage { line: @number, date }
 }
 
 fn Line.rule(edit self) -> Rule {

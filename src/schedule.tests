@@ -33,7 +33,7 @@ test "the ends of each range are allowed" {
 
 test "a mistake in a rule's wording says what was expected" {
   expect mistake_in("\n06:00 ramp to 18 over 1h")
-    == `2: expected "at" or "timezone", but found "06:00"`
+    == `2: expected "at", "from" or "timezone", but found "06:00"`
   expect mistake_in("at sunrise 1h ramp to 18 over 1h") == `1: expected "ramp", but found "1h"`
   expect mistake_in("at 06:00 ramp 18 over 1h") == `1: expected "to", but found "18"`
   expect mistake_in("at 06:00 ramp to 18") == `1: expected "over", but found nothing`
@@ -203,4 +203,63 @@ test "limits that cross are refused, going by the times that they mean" {
 
   expect mistake_in("at {anchor} ramp to 18 over 1h")
     .starts_with(`1: "not before" means a later time than "not after". `)
+}
+
+const any_rule = "at 06:00 ramp to 18 over 1h"
+
+// The lines of the rules for each day from 28 February to 4 March.
+fn lines_by_day(lines: [Str]) -> List<List<Int>> {
+  schedule = parse(lines.join("\n"))
+  march = (time.Date.of(2027, 3, 1) else panic("that's a date")).day_number()
+  [-1, 0, 1, 2, 3].map(day => schedule.rules_on(march + day).map(rule => rule.line))
+}
+
+test "a stage's rules replace all earlier ones from its date on" {
+  expect lines_by_day([
+    any_rule,
+    "from 2027-03-01",
+    any_rule,
+    any_rule,
+    "from 2027-03-03",
+    any_rule,
+  ]) == [[1], [3, 4], [3, 4], [6], [6]]
+}
+
+test "a stage with no rule above it covers the earlier days too" {
+  expect lines_by_day(["timezone UTC", "from 2027-03-02", any_rule, "from 2027-03-03", any_rule])
+    == [[3], [3], [3], [5], [5]]
+}
+
+test "a stage's date has to exist, and to stand alone" {
+  word = each("2027-02-29", "2027-13-01", "2027-3-1", "01-03-2027", "2027-03-01T00:00", "March")
+  expect mistake_in("{any_rule}\nfrom {word}\n{any_rule}")
+    == "2: expected a date such as 2027-03-01, but found \"{word}\""
+  expect mistake_in("from\n{any_rule}")
+    == "1: expected a date such as 2027-03-01, but found nothing"
+  expect mistake_in("from 2027-03-01 {any_rule}")
+    == `1: expected the end of the line, but found "at"`
+  expect mistake_in("from 2028-02-29  # leap day\n{any_rule}") == "no mistake"
+}
+
+test "a stage's date has to be later than the one before" {
+  date = each("2027-03-01", "2027-02-28", "2026-12-31")
+  expect mistake_in(
+    "from 2027-01-01\n{any_rule}\nfrom 2027-03-01\n{any_rule}\nfrom {date}\n{any_rule}"
+  ) == "5: expected a date after 2027-03-01, but found \"{date}\""
+}
+
+test "a stage with no rules is refused on its own line, ahead of the next stage's date" {
+  above = each("", any_rule)
+  within = each("", "# later", "timezone UTC")
+  below = each("", "from 2027-04-01\n{any_rule}", "from April\n{any_rule}")
+  expect mistake_in("{above}\nfrom 2027-03-01\n{within}\n{below}") == "2: this stage has no rules"
+}
+
+test "a misspelled rule is reported, and not the stage that it leaves empty" {
+  expect mistake_in("from 2027-03-01\nAt 06:00 ramp to 18 over 1h").starts_with("2: ")
+}
+
+test "each stage can't have its own time zone" {
+  expect mistake_in("timezone UTC\n{any_rule}\nfrom 2027-03-01\ntimezone UTC\n{any_rule}")
+    == "4: the timezone was already given"
 }
