@@ -17,6 +17,8 @@ data Rule {
   not_after: Int? = none,
 }
 
+// `from` is the table's row for the stage's date, and may be outside the table.
+data Stage { from: Int?, rules: List<Rule> }
 data Day { sunrise: Int?, sunset: Int? }
 
 // As it's about to show `time` on `date`, the clock moves by `shift`. Until then, it's `offset`
@@ -92,8 +94,13 @@ fn Rule.source(self) -> Text {
   "at {anchor}{limits} ramp to {degrees_text(@target)} over {@ramp}m\n"
 }
 
-fn schedule_source(rules: [Rule], clock: Clock) -> Text {
-  text = rules.map(rule => rule.source()).join("")
+fn schedule_source(stages: [Stage], clock: Clock) -> Text {
+  var text = ""
+  for stage in stages {
+    if stage.from is some(row) { text.add("from {clock.date(row)}\n") }
+    for rule in stage.rules { text.add(rule.source()) }
+  }
+
   if clock is :changing(change, _) { "{text}timezone {change.zone}\n" } else { text }
 }
 
@@ -163,14 +170,21 @@ fn Rule.start(self, index: Int, days: [Day], clock: Clock) -> Start? {
   Start { rule: self, now, time: if is_jump { time } else { clock.shows(now) } }
 }
 
+fn stage_of(index: Int, stages: [Stage]) -> Int {
+  stages.find_last_where(stage => stage.from is some(row) and row <= index) else 0
+}
+
 // Returns the rule that wins each minute in which any is due.
-fn starts(rules: [Rule], days: [Day], clock: Clock) -> Map<Int, Start> {
+fn starts(stages: [Stage], days: [Day], clock: Clock) -> Map<Int, Start> {
   var winners = Map<Int, Start>()
-  for rule in rules {
-    for index in -7..days.size + 3 {
-      start = rule.start(index, days, clock) else continue
-      if winners.get(start.now) is some(other) and other.time > start.time { continue }
-      winners[start.now] = start
+  for number, stage in stages {
+    for rule in stage.rules {
+      for index in -7..days.size + 3 {
+        if stage_of(index, stages) != number { continue }
+        start = rule.start(index, days, clock) else continue
+        if winners.get(start.now) is some(other) and other.time > start.time { continue }
+        winners[start.now] = start
+      }
     }
   }
 
@@ -185,10 +199,12 @@ fn Move.value(self) -> Int {
   (exact + 0.5).floor().to_int() else panic("it's a temperature")
 }
 
-// Returns none if a sunset is before 10:00, or no rule is in force when the table begins.
-fn expected_rows(rules: [Rule], days: [Day], clock: Clock) -> List<Text>? {
+// Returns none if a sunset is before 10:00, or no stage or no rule is in force when the table
+// begins.
+fn expected_rows(stages: [Stage], days: [Day], clock: Clock) -> List<Text>? {
   if days.any(day => day.sunset is some(sunset) and sunset < 600) { return none }
-  due = starts(rules, days, clock)
+  if stages[0].from is some(row) and row > 0 { return none }
+  due = starts(stages, days, clock)
   first = clock.wait_for(0)
   var last = (days.size + 1) * 1440
   while clock.shows(last) >= days.size * 1440 { last -= 1 }
@@ -211,9 +227,13 @@ fn expected_rows(rules: [Rule], days: [Day], clock: Clock) -> List<Text>? {
 }
 
 fn expect_same_as_model(rules: [Rule], days: [Day], clock: Clock) {
-  modeled = expected_rows(rules, days, clock)
+  expect_stages_same_as_model([Stage { from: none, rules }], days, clock)
+}
+
+fn expect_stages_same_as_model(stages: [Stage], days: [Day], clock: Clock) {
+  modeled = expected_rows(stages, days, clock)
   scenarios.run(main.main, autostart: false, () => {
-    write_file("rules", schedule_source(rules, clock))
+    write_file("rules", schedule_source(stages, clock))
     write_file("sun", table_source(days, clock))
     outcome = run_command("rules sun")
     expected = modeled else {
@@ -383,4 +403,66 @@ test "each limit's tie at a clock change matches the model" with scenarios {
   clock = Rule { anchor: :clock, time: 150, target: 2000, ramp: 600 }
   day = Day { sunrise: each(none, 100, 140, 180, 240), sunset: 1080 }
   expect_same_as_model([sun, clock], [day], :changing(change, 0))
+}
+
+// Stages last a day or two, and begin in the run-in, in the table or just after it.
+type StageDays = Int where 1 <= it <= 2
+type FirstRow = Int where -3 <= it <= 1
+data Calendar { first: FirstRow, has_first_from: Bool, lengths: [StageDays; 4] }
+
+fn Calendar.stages(self, rules: [List<Rule>]) -> List<Stage> {
+  var stages = List<Stage>(), row: Int = @first
+  for number, own in rules {
+    stages.push(Stage { from: if number > 0 or @has_first_from { row } else { none }, rules: own })
+    row += @lengths[number]
+  }
+
+  stages
+}
+
+type GridStages = List<LimitedGridRules> where 1 <= it.size <= 4
+type NearStages = List<LimitedNearRules> where 1 <= it.size <= 4
+
+test "stages match the model" (dates: Calendar, stages: GridStages, days: GridDays) with scenarios {
+  set_time_limit(120s)
+  expect_stages_same_as_model(
+    dates.stages(stages.map(rules => rules.map(rule => rule.rule()))),
+    days.map(day => day.day()),
+    :steady,
+  )
+}
+
+test "stages near a clock change match the model" (
+  change: Change,
+  row: Row,
+  dates: Calendar,
+  stages: NearStages,
+  days: NearDays,
+) with scenarios {
+  set_time_limit(120s)
+  expect_stages_same_as_model(
+    dates.stages(stages.map(rules => rules.map(rule => rule.rule(change)))),
+    days.map(day => day.day(change)),
+    :changing(change, row),
+  )
+}
+
+// These ramps never finish, so the first midnight depends on the whole run-in.
+test "a stage that begins on any day around the table matches the model" with scenarios {
+  set_time_limit(120s)
+  earlier: List<Rule> = [
+    Rule { anchor: :after_sunset, time: 720, target: 1000, ramp: 1440 },
+    Rule { anchor: :clock, time: 400, target: 3000, ramp: 1440 },
+  ]
+
+  later: List<Rule> = [
+    Rule { anchor: :before_sunrise, time: 1440, target: 9000, ramp: 1440 },
+    Rule { anchor: :clock, time: 420, target: 7000, ramp: 1440 },
+  ]
+
+  stages = [
+    Stage { from: each(none, -9), rules: earlier },
+    Stage { from: each(-8..=4), rules: later },
+  ]
+  expect_stages_same_as_model(stages, [Day { sunrise: 360, sunset: 1080 }; 2], :steady)
 }
