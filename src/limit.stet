@@ -17,6 +17,15 @@ pub fn are_in_order(not_before: Limit?, not_after: Limit?) -> Bool {
 pub fn nearest_to(typical: Int, time_of_day: Int) -> Limit {
   require -minutes_per_day <= typical <= 2 * minutes_per_day, 0 <= time_of_day < minutes_per_day
 
+  // It's that time of day, and any other is further away, or as near and earlier.
+  claim result.floor_mod(24 * 60) == time_of_day
+  claim every other: Int {
+    if other.floor_mod(24 * 60) == time_of_day {
+      (result - typical).abs() < (other - typical).abs()
+        or ((result - typical).abs() == (other - typical).abs() and other <= result)
+    }
+  }
+
   // Of two that are half a day away, this takes the later.
   latest = typical + minutes_per_day / 2
   latest - (latest - time_of_day).floor_mod(minutes_per_day)

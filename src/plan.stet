@@ -1,6 +1,9 @@
 // Lays a schedule over the days of a sun table.
 import ./curve { Curve }
-import ./due { anchor_time, has_rule_to_begin_with, is_day, is_due, midnight, time_due, wins }
+import ./due {
+  anchor_time, begins_too_early, each_is_due_once, has_rule_to_begin_with, is_day, is_due,
+  is_usual_start, midnight, starts_on, time_due, usual_time, wins,
+}
 import ./firing { Firing }
 import ./ramp { Minute, Ramp, minutes_per_day }
 import ./reading { Mistake }
@@ -26,11 +29,11 @@ pub spec fn Plan.follows(self, schedule: Schedule, sun: SunTable) -> Bool {
     and every ramp in @curve.ramps { is_asked_for(ramp, schedule, sun) }
 }
 
-// Whether each rule is due on each day that has its anchor, and a ramp starts in that minute.
+// Whether each rule is due on each day that it should start on, and a ramp starts in that minute.
 spec fn misses_no_rule(curve: Curve, schedule: Schedule, sun: SunTable) -> Bool {
   every row: Int {
     every rule in schedule.rules {
-      if is_day(sun, row) and anchor_time(rule, sun, row) is not none {
+      if is_day(sun, row) and starts_on(schedule, sun, rule, row) {
         any ramp in curve.ramps { is_due(schedule, sun, rule, row, ramp.start) }
       }
     }
@@ -55,10 +58,15 @@ const margin_days = 7
 
 pub fn Plan.new(schedule: Schedule, sun: SunTable) -> Plan {
   claim if succeeds { result.follows(schedule, sun) }
-  claim succeeds == has_rule_to_begin_with(schedule, sun)
+  claim succeeds == (not begins_too_early(schedule, sun) and has_rule_to_begin_with(schedule, sun))
 
-  // A rule with a clock time is always enough, as the message says.
-  claim if schedule.rules.any(rule => rule.anchor is :clock(_)) { succeeds }
+  // A rule with a clock time on the day before the table is always enough, as the message says.
+  spec eve = sun.first.day_number() - 1
+  claim every rule in schedule.rules {
+    if rule.anchor is :clock(_) and schedule.is_in_stage(rule, eve) {
+      succeeds or begins_too_early(schedule, sun)
+    }
+  }
 
   if schedule.opening_stage() is some(stage) and sun.first < stage.date {
     message = "the table begins on {sun.first}, before this first stage. "
@@ -71,9 +79,11 @@ pub fn Plan.new(schedule: Schedule, sun: SunTable) -> Plan {
   end = clock.passes(reading_on(sun, sun.days.size, 0))
   curve = curve_of(schedule, sun)
   if not curve.has_begun(start) {
+    proof each_is_due_once(schedule, sun)
+
     // A clock rule would have started on the day before the table.
     prove every rule in schedule.rules {
-      if rule.anchor is :clock(_) {
+      if rule.anchor is :clock(_) and schedule.is_in_stage(rule, eve) {
         any ramp in curve.ramps { is_due(schedule, sun, rule, -1, ramp.start) }
       }
     }
@@ -101,6 +111,7 @@ fn curve_of(schedule: Schedule, sun: SunTable) -> Curve {
   claim misses_no_rule(result, schedule, sun)
   claim every ramp in result.ramps { is_asked_for(ramp, schedule, sun) }
 
+  proof each_is_due_once(schedule, sun)
   Curve.new(firings_of(schedule, sun))
 }
 
@@ -120,10 +131,10 @@ spec fn is_firing_of(
 }
 
 fn firings_of(schedule: Schedule, sun: SunTable) -> List<Firing> {
-  // Each rule fires on each day that has its anchor, and nothing else does.
+  // Each rule fires on each day that it should start on, and nothing else does.
   claim every row: Int {
     every rule in schedule.rules {
-      if is_day(sun, row) and anchor_time(rule, sun, row) is not none {
+      if is_day(sun, row) and starts_on(schedule, sun, rule, row) {
         any firing in result { is_firing_of(firing, schedule, sun, rule, row) }
       }
     }
@@ -146,7 +157,7 @@ fn firings_of(schedule: Schedule, sun: SunTable) -> List<Firing> {
 
 fn firings_on(schedule: Schedule, sun: SunTable, row: Int) -> List<Firing> {
   claim every rule in schedule.rules {
-    if anchor_time(rule, sun, row) is not none {
+    if starts_on(schedule, sun, rule, row) {
       any firing in result { is_firing_of(firing, schedule, sun, rule, row) }
     }
   }
@@ -174,7 +185,8 @@ fn Start.is_before(self, other: Start) -> Bool {
 // Returns none if the day doesn't have the sunrise or sunset that the rule is tied to, unless the
 // rule has a `not after` time.
 fn firing_of(schedule: Schedule, sun: SunTable, rule: Rule, row: Int) -> Firing? {
-  claim (result is none) == (anchor_time(rule, sun, row) is none)
+  proved require schedule.is_in_stage(rule, sun.first.day_number() + row)
+  claim (result is not none) == starts_on(schedule, sun, rule, row)
   claim if result is some(firing) { is_firing_of(firing, schedule, sun, rule, row) }
 
   // Limits keep to the clock on the rule's own date, even beyond the table.
@@ -192,6 +204,12 @@ fn firing_of(schedule: Schedule, sun: SunTable, rule: Rule, row: Int) -> Firing?
 
 // Returns when the rule would start if it had no limits.
 fn usual_start(clock: WallClock, sun: SunTable, rule: Rule, row: Int) -> Start? {
+  claim (result is none) == (anchor_time(rule, sun, row) is none)
+  claim if result is some(start) {
+    is_usual_start(clock, sun, rule, row, start.minute)
+      and start.delay == clock.shows(start.minute) - usual_time(clock, sun, rule, row, start.minute)
+  }
+
   // Beyond the table, the nearest row's sun comes round every 24 real hours, on any clock.
   nearest = row.clamp(0, sun.days.size - 1)
   day = sun.days[nearest]

@@ -1,10 +1,10 @@
 // What a grower can count on, stated in terms of the schedule and the printed setpoints alone.
 // These don't mention firings or the curve's ramps, so they check the other claims' wording too.
 import ./curve { never_jumps, set_out_within_targets }
-import ./due { is_day, is_due, wins }
+import ./due { each_is_due_once, falls_in, is_day, is_due, midnight, wins }
 import ./plan { Plan }
 import ./ramp { Minute, Temperature, pace }
-import ./schedule { Rule, Schedule }
+import ./schedule { Rule, Schedule, Stage }
 import ./sun_table { SunTable }
 
 // The setpoint is never colder than the schedule's coldest target, or hotter than its hottest.
@@ -71,10 +71,13 @@ pub proof fn holds_its_target(
   }
 
   claim plan.curve.setpoint(minute) == rule.target
+
+  each_is_due_once(schedule, sun)
 }
 
 // The sun takes no notice of the clock. Where the table doesn't say how it moves from one day to
-// the next, a rule that's tied to it is due every 24 real hours, even across a clock change.
+// the next, a rule that's tied to it is due every 24 real hours, even across a clock change, unless
+// it's at one of its limits.
 pub proof fn keeps_to_the_sun_beyond_the_table(
   schedule: Schedule,
   sun: SunTable,
@@ -85,5 +88,55 @@ pub proof fn keeps_to_the_sun_beyond_the_table(
 ) {
   require rule.anchor is :sun(_, _), row < 0 or row + 1 >= sun.days.size
   require is_due(schedule, sun, rule, row, today), is_due(schedule, sun, rule, row + 1, tomorrow)
+  require every limit in [rule.limits.not_before, rule.limits.not_after] {
+    not falls_in(schedule.clock, sun, limit, row, today)
+      and not falls_in(schedule.clock, sun, limit, row + 1, tomorrow)
+  }
+
   claim tomorrow - today == 24 * 60
+}
+
+// A rule never starts until the clock has reached its `not before` time, or in a later minute than
+// the one in which it reaches its `not after` time.
+pub proof fn never_starts_outside_its_limits(
+  schedule: Schedule,
+  sun: SunTable,
+  rule: Rule,
+  row: Int,
+  minute: Minute,
+) {
+  require is_due(schedule, sun, rule, row, minute)
+  claim every earliest: Minute {
+    if rule.limits.not_before is some(limit)
+        and schedule.clock.first_reaches(midnight(sun, row) + limit, earliest) {
+      earliest <= minute
+    }
+  }
+
+  claim every latest: Minute {
+    if rule.limits.not_after is some(limit)
+        and schedule.clock.first_reaches(midnight(sun, row) + limit, latest) {
+      minute <= latest
+    }
+  }
+}
+
+// Two rules with a `from` line between them never start for the same day. The upper one only starts
+// for days before its date, and the lower one only from then on.
+pub proof fn never_mixes_stages(
+  schedule: Schedule,
+  sun: SunTable,
+  stage: Stage,
+  upper: Rule,
+  lower: Rule,
+  row: Int,
+  minute: Minute,
+) {
+  require schedule.stages.has(stage),
+    schedule.rules.has(upper),
+    upper.line < stage.line < lower.line
+
+  spec has_begun = stage.date.day_number() <= sun.first.day_number() + row
+  claim if is_due(schedule, sun, upper, row, minute) { not has_begun }
+  claim if is_due(schedule, sun, lower, row, minute) { has_begun }
 }

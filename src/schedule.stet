@@ -30,7 +30,7 @@ pub data Rule {
   limits: Limits = Limits {},
   target: Temperature,
   ramp: Span,
-}
+} where anchor is :sun(_, _) or (limits.not_before is none and limits.not_after is none)
 
 // A `from` line. Its rules are those on the lines down to the next one.
 pub data Stage { line: Size, date: time.Date }
@@ -45,15 +45,44 @@ pub type Schedule {
   claim every i in 0..@rules.size {
     every j in i + 1..@rules.size { @rules[i].line < @rules[j].line }
   }
+  claim every i in 0..@stages.size {
+    every j in i + 1..@stages.size {
+      @stages[i].line < @stages[j].line
+        and @stages[i].date.day_number() < @stages[j].date.day_number()
+    }
+  }
+
+// Whether the day is before the date of each `from` below the rule, and not before that of any
+// above it. A first `from` that has no rule above it covers earlier days too.
+pub spec fn Schedule.is_in_stage(self, rule: Rule, day: Int) -> Bool {
+  every i, stage in @stages {
+    if rule.line < stage.line {
+      day < stage.date.day_number()
+    } else {
+      stage.date.day_number() <= day or (i == 0 and @opens_with_from())
+    }
+  }
+}
+
+pub spec fn Schedule.opens_with_from(self) -> Bool {
+  @stages.size > 0 and every rule in @rules { @stages[0].line <= rule.line }
+}
 
 // Returns the first stage, if no rule stands above it.
 pub fn Schedule.opening_stage(self) -> Stage? {
+  claim result == if @opens_with_from() { @stages.first() } else { none }
+
   first = try @stages.first()
   if @rules[0].line < first.line { none } else { first }
 }
 
 // Returns the rules of the stage that a day is in. `day` is a date's day number.
 pub fn Schedule.rules_on(self, day: Int) -> [Rule] {
+  claim every rule in result { @rules.has(rule) and @is_in_stage(rule, day) }
+  claim every rule in @rules {
+    if @is_in_stage(rule, day) { result.has(rule) }
+  }
+
   var begun = @stages.partition_point(stage => stage.date.day_number() <= day)
   if begun == 0 and @opening_stage() is not none { begun = 1 }
 
@@ -70,11 +99,12 @@ fn Schedule.rules_above(self, stage: Stage) -> Size {
 spec fn has_code(line: Str) -> Bool { not line.cut('#').0.is_blank() }
 
 pub fn parse(text: Str) -> Schedule {
-  // No line is passed over. Each is blank, a comment, the zone or the rule that has its number.
+  // No line is passed over. Each is blank, a comment, the zone, or the rule or stage that has its
+  // number.
   spec lines = text.trim_prefix("\u{feff}").lines()
   claim if succeeds {
     lines.count(line => has_code(line))
-      == result.rules.size + if result.clock is :steady { 0 } else { 1 }
+      == result.rules.size + result.stages.size + if result.clock is :steady { 0 } else { 1 }
   }
 
   claim if succeeds {
@@ -83,11 +113,18 @@ pub fn parse(text: Str) -> Schedule {
     }
   }
 
+  claim if succeeds {
+    every stage in result.stages {
+      1 <= stage.line <= lines.size and has_code(lines[stage.line - 1])
+    }
+  }
+
   var rules = List<Rule>(), stages = List<Stage>(), clock = WallClock.steady
   for index, source in text.trim_prefix("\u{feff}").lines() {
     invariant lines[..index].count(line => has_code(line))
-      == rules.size + if clock is :steady { 0 } else { 1 }
+      == rules.size + stages.size + if clock is :steady { 0 } else { 1 }
     invariant every rule in rules { 1 <= rule.line <= index and has_code(lines[rule.line - 1]) }
+    invariant every stage in stages { 1 <= stage.line <= index and has_code(lines[stage.line - 1]) }
 
     // An editor may show this as two lines, and a comment on the first would swallow the second.
     if unicode.trim(source).chars.filter_map(line_break_name).first() is some(name) {
