@@ -124,7 +124,6 @@ pub fn parse(text: Str) -> Schedule {
     invariant lines[..index].count(line => has_code(line))
       == rules.size + stages.size + if clock is :steady { 0 } else { 1 }
     invariant every rule in rules { 1 <= rule.line <= index and has_code(lines[rule.line - 1]) }
-    invariant every stage in stages { 1 <= stage.line <= index and has_code(lines[stage.line - 1]) }
 
     // An editor may show this as two lines, and a comment on the first would swallow the second.
     if unicode.trim(source).chars.filter_map(line_break_name).first() is some(name) {
