@@ -8,8 +8,8 @@ None.
 
 1. My plants never get a jump that I didn't ask for. A rule takes over from the value reached so
    far, at midnight as at any other time, and even where one stage gives way to the next.
-2. Each rule of a day's stage starts when its anchor really falls that day, or at its limit if that's
-   outside it, wherever I wrote it in the stage.
+2. Each rule of a day's stage starts when its anchor really falls that day, or at its limit if
+   that's outside it, wherever I wrote it in the stage.
 3. A ramp that's left alone goes straight to my target, gets there on time and stays there.
 4. The setpoint is never hotter than my hottest target, or colder than my coldest.
 5. When rules are due in the same minute, the one that I wrote last wins, and the others do nothing.

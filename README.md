@@ -27,7 +27,7 @@ Both files have to be UTF-8. Bytes that aren't are a mistake on the line of the 
     at 23:00         ramp to 15.5 over 2h
 
 Each rule is a line, `at ANCHOR ramp to TEMPERATURE over DURATION`, and starts once a day. `#`
-begins a comment.
+begins a comment. Limits and stages, below, say when a rule applies.
 
 | Part | Written as |
 |-|-|
@@ -37,7 +37,7 @@ begins a comment.
 
 - **Order.** Rules start in the order in which their anchors fall, and an offset can carry one past
   midnight, either way. Above, `sunrise - 1h` comes after `06:30` on 27 February, so that day is
-  held at 18.5. By 1 March it comes before, and the day is held at 21.
+  held at 18.5. By 1 March it comes before, and the day is held at 21. A limit can fix the order.
 - **Ramps.** At its anchor, a rule takes over from the value reached so far, even in the middle of
   another ramp. It moves in a straight line, reaches its target after its whole duration, and holds
   it. Setpoints are rounded to the nearest hundredth. `over 0m` asks for a jump.
@@ -46,17 +46,61 @@ begins a comment.
   like its last. The schedule starts a week early, at the target of its earliest rule, so the first
   midnight carries on from the evening before. That evening is a guess, so two runs may not meet
   smoothly. To join them, give each table a few real days more at both ends, and drop those rows.
+  To change the rules on a date, use stages in one run.
+
+### One schedule for the whole year
+
+    # Seedlings
+    at 06:00 ramp to 20 over 1h
+
+    # Planted out
+    from 2027-02-28
+    at sunrise - 1h not after 05:45            ramp to 18.5 over 45m
+    at 06:30                                   ramp to 21   over 30m
+    at sunset not before 18:00 not after 21:00 ramp to 17   over 2h
+
+Run it with `out/setpoints examples/year.schedule examples/sun.csv`. It holds 20 until 05:45 on 28
+February. The first rule of the new stage starts then, and not at 06:30, so the day is held at 21.
+
+**Limits.** A sunrise or sunset anchor, after any offset, may have `not before TIME`,
+`not after TIME`, or both in that order. Times run from `00:00` to `23:59`.
+
+- A rule that would start outside a limit starts at that limit instead, also beyond the table.
+- A limit means the time nearest to where the rule would start if the sun rose at 06:00 and set at
+  18:00, or the later of two that are as near. So `sunset + 3h not after 01:00` means the coming
+  night, and `sunrise - 6h not before 23:00` the evening before.
+- On a day whose sunrise or sunset is `none`, a rule tied to it starts at its `not after` time.
+  Without one, it doesn't start.
+- It's a mistake to put a limit on a clock time, to repeat or misplace one, or to give a
+  `not before` that means a later time than its `not after`. They may be equal.
+
+**Stages.** A line such as `from 2027-02-28` begins a stage. Its rules, down to the next such line,
+replace all earlier rules from that date on. Rules above the first `from` are the first stage.
+
+- A rule belongs to the day whose clock time, sunrise or sunset it counts from, even if an offset or
+  a limit carries its start into another stage's day.
+- Nothing happens at a stage's first midnight. A ramp goes on, and a target is held, until the next
+  rule starts. Ties between stages go by the usual rule.
+- Days beyond the table take their stages by their own dates. A stage that the run never reaches is
+  allowed, and is still checked for mistakes.
+- If no rule stands above the first `from`, that stage also covers the week before the table. But a
+  table that begins before its date is a mistake on that line.
+- Each date has to exist and be later than the one before, and each stage needs a rule.
 
 ### Daylight saving
 
 If your clock changes, add a line such as `timezone Europe/Amsterdam`, and give the table in local
-time. Without one, every day has 1,440 minutes. With one:
+time. It's given once, on any line, and covers every stage. Without one, every day has 1,440
+minutes. With one:
 
 - Ramps and offsets count real minutes, and a day can have 23 or 25 hours.
 - Each time is printed with its offset from UTC, as in `2027-10-31 02:00+01:00`.
 - Beyond the table's ends, the sun rises and sets every 24 real hours, even if the clock changes.
 - A rule whose time comes twice starts the first time. One whose time is skipped starts as the clock
   jumps. If that makes a tie, the later time wins, so that the rules keep their usual order.
+- A limit falls in the real minute where a rule with that time would start. So a rule that's
+  `not before 02:30` may start in the second pass of a repeated hour, when the clock shows 02:10
+  again. In a tie at a jump, a limited rule's time is its usual one, kept within its limits.
 
 The dates of clock changes are built in, so a change in the law needs a newer build.
 
@@ -77,36 +121,41 @@ Times are on the 24-hour clock, and a sunset earlier than `10:00`, such as `8:45
 12-hour table whose sunsets are all at 10 pm or later can't be told from a true one.
 
 Write a sunset after midnight as `24:03`, on the row of the day that it ends. Write `none` on a day
-with no sunrise or no sunset, and the rules tied to it won't start that day. If that leaves no rule
-in force at the first midnight, the program says so and stops.
+with no sunrise or no sunset, and the rules tied to it won't start that day, unless they have a
+`not after` time. If that leaves no rule in force at the first midnight, the program says so and
+stops.
 
 There's no way to write a sunrise before its own day's midnight, as can happen next to the polar
 day. It can only go on the row before, and only if that row has no sunrise and no earlier sunset.
 
 ## What's proved, and what's tested
 
-The proofs begin with the rules, the zone and the sun times as they were read, and end with the
-bytes that are printed. They hold for every schedule, table and time zone, within one run.
+The proofs begin with the rules, limits, stages, zone and sun times as they were read, and end with
+the bytes that are printed. They hold for every schedule, table and time zone, within one run.
 
-- **When rules start.** Each rule is due just once on each day that has its anchor: at the first
-  minute when the clock reaches that time, plus its offset in real minutes. A ramp starts in each
-  such minute and in no other, with the target and duration of the rule that wins any tie.
-  Beyond the table's ends, a sun rule is due every 24 real hours. src/due.stet has the definitions.
+- **When rules start.** Each rule is due just once on each day of its stage that has its anchor: at
+  the first minute when the clock reaches that time, plus its offset in real minutes, or else at the
+  limit that this is outside. Without its anchor, it's due only at its `not after` time. A ramp
+  starts in each such minute and in no other, with the target and duration of the rule that wins any
+  tie. Beyond the table's ends, a sun rule is due every 24 real hours, unless it's at a limit.
+  src/due.stet has the definitions.
+- **Limits and stages.** No rule starts outside its limits, or for a day that isn't in its stage.
 - **No jumps.** Each rule takes over from the value reached so far. From one minute to the next, the
   setpoint moves no more than the ramp in force needs to (rounded up to a hundredth), unless an
   `over 0m` rule starts. So without such a rule, it never moves faster than your shortest ramp would
-  between your coldest target and your hottest.
+  between your coldest target and your hottest. That holds from one stage to the next too.
 - **Ramps.** One that's left alone stays within half a hundredth of a straight line, reaches its
   target on time and holds it until another rule is due.
-- **Limits.** The setpoint is never hotter than the hottest target, or colder than the coldest.
+- **The range.** The setpoint is never hotter than the hottest target, or colder than the coldest.
 - **The rows.** A run that succeeds prints the headings, one row for each real minute in order, and
   nothing else. The rows run from the first minute of the table's first day to the last of its last,
   and each has the clock's date and time and that minute's setpoint.
 - **Refusals.** No setpoint is printed until both files have been read and accepted, and a run that
-  fails never exits with 0. Once each file is accepted, the pair is refused only if no rule has
-  started by the first midnight, which can't happen if a rule has a clock time.
-- **The schedule's lines.** None is passed over, other than blanks and comments, and the rules keep
-  the order of their lines.
+  fails never exits with 0. Once each file is accepted, the pair is refused in just two cases.
+  One is a table that begins before a `from` with no rule above it. The other is that no rule has
+  started by the first midnight, which can't happen if the day before has a rule with a clock time.
+- **The schedule's lines.** None is passed over, other than blanks and comments, and the rules and
+  stages keep the order of their lines.
 - **The table's lines.** An accepted table has as many days as it has lines, other than empty ones
   and the headings. That each day has its own line's date and times is only tested.
 
@@ -119,10 +168,12 @@ These are only tested:
 - Reading the words of a rule and the rows of the table, accepting every file that's right, and
   finding each mistake and its line. Every time and duration is tried, and so are tables with
   generated extra columns and open quotes, and files with six kinds of invalid UTF-8.
+- Reading a `from` line's date, and which day a limit means. Picking the nearest time is proved, but
+  measuring from 06:00 or 18:00 and the offset is only tested, with every time on five anchors.
 - That a comment ends where an editor shows its line to end. Every character is tried.
 - Which exit code a failure gets, and which way a value between two hundredths is rounded.
 - That a zone's name gives the right clock changes, for a few zones.
 
 The tests also compare the whole output with a separate, slow model, on a steady clock and around
-nine kinds of clock change, and run ten years of days through the built program, with and without a
-zone.
+nine kinds of clock change, with and without limits and stages. They run ten years of days through
+the built program, with and without a zone, and with a new stage on every day.

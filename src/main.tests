@@ -2,6 +2,7 @@
 import server/scenarios { CommandResult, run_command, start_command, write_file }
 
 const tomatoes: [u8] = embed "../examples/tomatoes.schedule"
+const whole_year: [u8] = embed "../examples/year.schedule"
 const three_days: [u8] = embed "../examples/sun.csv"
 
 // Runs a test's commands on a machine that has the examples in the files `rules` and `sun`.
@@ -26,6 +27,16 @@ test "the example prints a row for every minute of its three days" with scenario
     expect rows[1 + 1440 + 720] == "2027-02-28 12:00,21.00"
     expect rows[1 + 2880 + 390] == "2027-03-01 06:30,15.63"
     expect rows[3 * 1440] == "2027-03-01 23:59,16.26"
+  })
+}
+
+test "the example of limits and stages does what the README says" with scenarios {
+  with_tool(() => {
+    rows = run_on(whole_year, three_days).stdout.lines()
+    expect rows.size == 1 + 3 * 1440
+    expect rows[1..=1 + 1440 + 345].all(row => row.ends_with(",20.00"))
+    expect rows[1 + 1440 + 346] == "2027-02-28 05:46,19.97"
+    expect rows[1 + 1440 + 720] == "2027-02-28 12:00,21.00"
   })
 }
 

@@ -1,6 +1,6 @@
 #!/bin/sh
-# Runs the built program, $PROGRAM, on ten years of days, with and without a time zone, and then
-# with nowhere to write.
+# Runs the built program, $PROGRAM, on ten years of days, with and without a time zone, with a new
+# stage on every day, and then with nowhere to write.
 set -eu
 
 cat > rules <<'END'
@@ -45,6 +45,24 @@ awk -F, '
   NR > 2 && offset != last_offset { changes++ }
   { last = minute; value = $2; last_offset = offset }
   END { if (changes != 20) { print "the clock changed " changes " times"; exit 1 } }
+' out
+test "$(wc -l < out)" -eq $((1 + 3653 * 1440))
+
+# Each day's target is 22 or 21 by turns. The limit keeps the sun's rule ahead of the clock's all
+# year, and on summer nights a ramp is under way as the stage changes.
+awk -F, 'NR > 1 {
+  print "from " $1
+  print "at sunrise - 1h not after 05:45 ramp to 18 over 1h"
+  print "at 06:00 ramp to " 22 - NR % 2 " over 1h"
+  print "at sunset + 2h not before 19:00 not after 22:30 ramp to 16 over 3h"
+}' sun > staged
+"$PROGRAM" staged sun > out
+awk -F, '
+  NR == 1 { next }
+  NR > 2 && ($2 - value > 0.1001 || value - $2 > 0.1001) { print "a jump: " $0; exit 1 }
+  / 18:59,/ && $2 != 22 - days++ % 2 { print "not the target of this stage: " $0; exit 1 }
+  / 01:30,/ && $2 != 16 { print "the night began late: " $0; exit 1 }
+  { value = $2 }
 ' out
 test "$(wc -l < out)" -eq $((1 + 3653 * 1440))
 
