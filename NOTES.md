@@ -2,7 +2,12 @@
 
 ## Open questions about the spec
 
-None.
+1. May `--step` print a setpoint beyond your hottest or coldest target? The nearest multiple can be:
+   with a hottest target of 21.3 and a step of 0.5, it's 21.50. Rule 4 forbids that, and the ticket
+   doesn't lift it, so there the next multiple inward is printed, 21.00.
+2. What should happen if no multiple of the step lies from your coldest target to your hottest, as
+   with 18.1 and 18.4 and a step of 0.5? Any setpoint would break rule 4 or rule 10, so the run is
+   refused, with exit code 1.
 
 ## Rules that must always hold
 
@@ -19,6 +24,11 @@ None.
 7. If my schedule or my table has a mistake, I'm told where, and get no setpoints at all.
 8. If my table is accepted, every line of it that shows a day gets that day's setpoints.
 9. No rule ever starts outside its limits, or for a day that isn't in its stage.
+10. With a step, every setpoint that's printed is a whole number of steps.
+11. A printed setpoint is always less than one step from the one that I'd get without the option.
+
+A step only changes what's printed. Rules 1 and 3 hold of the setpoint in hundredths, which I've
+then asked to see in steps. Rule 4 holds of both.
 
 ## Other rules
 
@@ -27,6 +37,9 @@ None.
 - A stage is found to have no rules when it ends. So a mistake on a line within it, which may be a
   misspelled rule, is reported first, and one in the next stage's date isn't.
 - A table that begins before the first stage is reported after either file's own mistakes.
+- A step with no multiple within the targets is reported after every other mistake.
+- The hottest and coldest targets are those of the whole schedule, even of a rule that never starts.
+- If `--step` is given twice, only the last one is read.
 - A file that can't be read is reported ahead of any mistake in the other.
 - Both files are UTF-8, and may have a byte-order mark and CR LF line ends. Any other line break
   within a schedule's line, such as CR alone or U+2028, is a mistake, even in a comment.
