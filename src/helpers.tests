@@ -2,12 +2,12 @@
 import server/scenarios { CommandResult, run_command, write_file }
 import ./main
 
-pub fn outcome_of(rules: [Str], days: [Str]) -> CommandResult {
+pub fn outcome_of(rules: [Str], days: [Str], command: Str = "rules sun") -> CommandResult {
   var outcome = CommandResult { exit_code: 0 }
   scenarios.run(main.main, autostart: false, () => {
     write_file("rules", rules.join("\n"))
     write_file("sun", "date,sunrise,sunset\n" + days.join("\n"))
-    outcome = run_command("rules sun")
+    outcome = run_command(command)
   })
 
   outcome

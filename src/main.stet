@@ -1,10 +1,11 @@
-// setpoints SCHEDULE SUN_TABLE
+// setpoints [--step STEP] SCHEDULE SUN_TABLE
 import cli
 import io
 import system
 import ./plan { Plan }
 import ./reading { Mistake, decode }
 import ./report
+import ./rounding { Rounding, Step }
 import ./schedule
 import ./sun_table
 
@@ -12,9 +13,12 @@ import ./sun_table
 data Options {
   schedule: cli.File,   // rules, such as "at sunrise - 1h ramp to 18.5 over 45m"
   sun_table: cli.File,  // CSV with the headings date, sunrise and sunset
+  step: Step = 0.01,    // print the nearest multiple of STEP within the targets; 0.01 to 10
 }
 
-Options is cli.Cli { schedule as "SCHEDULE", sun_table as "SUN_TABLE" }
+Options is cli.Cli {
+  schedule as "SCHEDULE", sun_table as "SUN_TABLE", step as "--step STEP"
+}
 
 // The ways that a run can fail. Each one holds the message for the user.
 type Failure = mistake(Text) | read_failed(Text) | write_failed(Text)
@@ -34,7 +38,7 @@ fn mistake_in(file: cli.File, mistake: Mistake) -> Failure {
   :mistake("{place}: {mistake.message}")
 }
 
-fn read_plan(options: Options) -> Plan {
+fn read_plan(options: Options) -> (Plan, Rounding) {
   // The plan follows what the parsers made of the two files.
   claim if succeeds {
     any schedule.parse(schedule_text) returned rules {
@@ -45,7 +49,7 @@ fn read_plan(options: Options) -> Plan {
           and (any read_file(file) returned contents {
             identical(file, options.sun_table) and contents == sun_text.bytes
           })
-          and result.follows(rules, sun)
+          and result.0.follows(rules, sun)
       }
     }
   }
@@ -57,13 +61,16 @@ fn read_plan(options: Options) -> Plan {
       or schedule.parse failed _
       or sun_table.parse failed _
       or Plan.new failed _
+      or Rounding.new failed _
   }
 
   schedule_bytes = read_file(options.schedule)
   sun_bytes = read_file(options.sun_table)
   rules = schedule.parse(decode(schedule_bytes)) catch e { fail mistake_in(options.schedule, e) }
   sun = sun_table.parse(decode(sun_bytes)) catch e { fail mistake_in(options.sun_table, e) }
-  Plan.new(rules, sun) catch e { fail mistake_in(options.schedule, e) }
+  plan = Plan.new(rules, sun) catch e { fail mistake_in(options.schedule, e) }
+  rounding = Rounding.new(options.step, rules) catch e { fail mistake_in(options.schedule, e) }
+  (plan, rounding)
 }
 
 fn run(options: Options) {
@@ -74,15 +81,15 @@ fn run(options: Options) {
   // The output is that plan's report, and nothing else.
   claim if succeeds {
     any read_plan(given) returned accepted {
-      identical(given, options) and io.printed() == report.report_of(accepted)
+      identical(given, options) and io.printed() == report.report_of(accepted.0, accepted.1)
     }
   }
 
   // Once the plan is accepted, only a failed write can stop it.
   claim if fails { read_plan failed _ or report.print_rows failed _ }
 
-  plan = read_plan(options)
-  report.print_rows(plan) catch e {
+  (plan, rounding) = read_plan(options)
+  report.print_rows(plan, rounding) catch e {
     fail Failure.write_failed("the output is incomplete: {e.text()}")
   }
 }

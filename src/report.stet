@@ -3,19 +3,20 @@ import io
 import time
 import ./plan { Plan }
 import ./ramp { Minute, minutes_per_day }
+import ./rounding { Rounding }
 import ./wall_clock { WallClock }
 
 // The headings, and then one row for each of the plan's minutes, in order.
-pub spec fn report_of(plan: Plan) -> [u8] {
+pub spec fn report_of(plan: Plan, rounding: Rounding) -> [u8] {
   "time,setpoint\n".bytes
-    + range_list(plan.start, plan.end).flat_map(minute => row_of(plan, minute))
+    + range_list(plan.start, plan.end).flat_map(minute => row_of(plan, rounding, minute))
 }
 
 // Every minute from the plan's start takes the first branch.
-spec fn row_of(plan: Plan, at: Int) -> [u8] {
+spec fn row_of(plan: Plan, rounding: Rounding, at: Int) -> [u8] {
   opaque
   if Minute.of(at) is some(minute) and plan.start <= minute {
-    label_of(plan.clock, minute) + ",{plan.curve.setpoint(minute)}\n".bytes
+    label_of(plan.clock, minute) + ",{rounding.apply(plan.curve.setpoint(minute))}\n".bytes
   } else {
     []
   }
@@ -38,26 +39,26 @@ spec fn time_of(minutes: Int) -> [u8] {
 }
 
 // Prints a row at a time, so that a long table's output isn't held in memory.
-pub fn print_rows(plan: Plan) {
-  claim if succeeds { io.printed() == report_of(plan) }
+pub fn print_rows(plan: Plan, rounding: Rounding) {
+  claim if succeeds { io.printed() == report_of(plan, rounding) }
   claim if fails { io.with_stdout failed _ }
 
   io.with_stdout(write => {
     write("time,setpoint\n")
-    for minute in plan.start..plan.end { write(row(plan, minute)) }
+    for minute in plan.start..plan.end { write(row(plan, rounding, minute)) }
   })
 
   // The prover only follows the loop if this is spelled out.
   prove io.printed()
     == "time,setpoint\n".bytes
-      + range_list(plan.start, plan.end).flat_map(minute => row_of(plan, minute))
+      + range_list(plan.start, plan.end).flat_map(minute => row_of(plan, rounding, minute))
 }
 
-fn row(plan: Plan, minute: Minute) -> Text {
+fn row(plan: Plan, rounding: Rounding, minute: Minute) -> Text {
   require plan.start <= minute
-  claim result == row_of(plan, minute)
+  claim result == row_of(plan, rounding, minute)
 
-  "{label(plan.clock, minute)},{plan.curve.setpoint(minute)}\n"
+  "{label(plan.clock, minute)},{rounding.apply(plan.curve.setpoint(minute))}\n"
 }
 
 // In a time zone, the offset from UTC tells the two passes of a repeated hour apart.

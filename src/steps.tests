@@ -1,0 +1,145 @@
+// Examples of --step, through the real main.
+import server/scenarios { CommandResult }
+import ./helpers { outcome_of }
+
+const tomatoes: [Str; 4] = [
+  "at sunrise - 1h ramp to 18.5 over 45m",
+  "at 06:30 ramp to 21 over 30m",
+  "at sunset + 30m ramp to 17 over 2h",
+  "at 23:00 ramp to 15.5 over 2h",
+]
+
+const one_day: [Str; 1] = ["2027-03-01,07:28,18:18"]
+
+// Returns the first row and each one whose setpoint changes, without their dates. The headings and
+// the times have to be those of a run with no step.
+fn changes(step: Str, rules: [Str], days: [Str]) -> List<Text> {
+  outcome = outcome_of(rules, days, "--step {step} rules sun")
+  expect outcome.exit_code == 0 and outcome.stderr == ""
+
+  plain = outcome_of(rules, days)
+  rows = outcome.stdout.lines()
+  expect rows[0] == "time,setpoint"
+  expect rows.map(row => "{row.cut(',').0}") == plain.stdout.lines().map(row => "{row.cut(',').0}")
+
+  var found = List<Text>()
+  for i in 1..rows.size {
+    if rows[i].cut(',').1 != rows[i - 1].cut(',').1 { found.push(rows[i]["2027-03-01 ".size..]) }
+  }
+
+  found
+}
+
+test "the tomatoes are printed in half degrees" with scenarios {
+  expect changes("0.5", tomatoes, one_day) == [
+    "00:00,16.50", "00:01,16.00", "00:41,15.50", "06:31,16.00", "06:34,16.50", "06:37,17.00",
+    "06:40,17.50", "06:42,18.00", "06:45,18.50", "06:48,19.00", "06:51,19.50", "06:53,20.00",
+    "06:56,20.50", "06:59,21.00", "18:56,20.50", "19:11,20.00", "19:26,19.50", "19:41,19.00",
+    "19:56,18.50", "20:11,18.00", "20:26,17.50", "20:41,17.00", "23:21,16.50",
+  ]
+}
+
+test "a tie goes to the warmer multiple, below zero too" with scenarios {
+  rules: [Str; 2] = ["at 06:00 ramp to 1 over 1h", "at 18:00 ramp to -2 over 1h"]
+  expect changes("0.5", rules, one_day) == [
+    "00:00,-2.00", "06:05,-1.50", "06:15,-1.00", "06:25,-0.50", "06:35,0.00", "06:45,0.50",
+    "06:55,1.00", "18:06,0.50", "18:16,0.00", "18:26,-0.50", "18:36,-1.00", "18:46,-1.50",
+    "18:56,-2.00",
+  ]
+}
+
+test "tenths are rounded from the value in hundredths" with scenarios {
+  rules: [Str; 2] = ["at 06:00 ramp to 21 over 3h20m", "at sunset ramp to 20 over 1h"]
+  expect changes("0.1", rules, one_day) == [
+    "00:00,20.00", "06:09,20.10", "06:29,20.20", "06:49,20.30", "07:09,20.40", "07:29,20.50",
+    "07:49,20.60", "08:09,20.70", "08:29,20.80", "08:49,20.90", "09:09,21.00", "18:22,20.90",
+    "18:28,20.80", "18:34,20.70", "18:40,20.60", "18:46,20.50", "18:52,20.40", "18:58,20.30",
+    "19:04,20.20", "19:10,20.10", "19:16,20.00",
+  ]
+}
+
+test "a rule takes over from the value in hundredths, and not the printed one" with scenarios {
+  rules: [Str; 3] = [
+    "at 06:00 ramp to 21 over 1h",
+    "at 06:24 ramp to 20 over 4h20m",
+    "at 20:00 ramp to 15 over 1h",
+  ]
+  expect changes("1", rules, one_day) == [
+    "00:00,15.00", "06:05,16.00", "06:15,17.00", "06:34,18.00", "08:14,19.00", "09:54,20.00",
+    "20:07,19.00", "20:19,18.00", "20:31,17.00", "20:43,16.00", "20:55,15.00",
+  ]
+}
+
+test "a step that doesn't divide a degree, with a zone, a stage and a limit" with scenarios {
+  rules: [Str; 5] = [
+    "timezone Europe/Amsterdam",
+    "at 06:00 ramp to 18 over 1h",
+    "from 2027-03-28",
+    "at sunrise - 4h not after 01:45 ramp to 21 over 1h",
+    "at sunset ramp to 16.5 over 1h30m",
+  ]
+  expect changes("0.3", rules, ["2027-03-28,07:25,20:08"]) == [
+    "00:00+01:00,18.00", "01:48+01:00,18.30", "01:54+01:00,18.60", "03:00+02:00,18.90",
+    "03:06+02:00,19.20", "03:12+02:00,19.50", "03:18+02:00,19.80", "03:24+02:00,20.10",
+    "03:30+02:00,20.40", "03:36+02:00,20.70", "03:42+02:00,21.00", "20:12+02:00,20.70",
+    "20:18+02:00,20.40", "20:24+02:00,20.10", "20:30+02:00,19.80", "20:36+02:00,19.50",
+    "20:42+02:00,19.20", "20:48+02:00,18.90", "20:54+02:00,18.60", "21:00+02:00,18.30",
+    "21:06+02:00,18.00", "21:12+02:00,17.70", "21:18+02:00,17.40", "21:24+02:00,17.10",
+    "21:30+02:00,16.80", "21:36+02:00,16.50",
+  ]
+}
+
+test "a step of 0.01 changes nothing" with scenarios {
+  outcome = outcome_of(tomatoes, one_day, "--step 0.01 rules sun")
+  expect outcome.stdout.starts_with(
+    "time,setpoint\n2027-03-01 00:00,16.25\n2027-03-01 00:01,16.24\n"
+  )
+  expect outcome == outcome_of(tomatoes, one_day)
+}
+
+test "a step is written as a temperature is" with scenarios {
+  expect changes(each("0.50", "0.500", ".5", "+0.5", "5e-1"), tomatoes, one_day)
+    == changes("0.5", tomatoes, one_day)
+}
+
+test "the largest step is 10" with scenarios {
+  expect changes(each("10", "1e1"), tomatoes, one_day) == ["00:00,20.00"]
+}
+
+test "a wrong step exits with 2, ahead of anything that's wrong with the files" with scenarios {
+  step = each("0", "0.125", "0.009", "10.01", "-0.5", "half", "0,5", "nan", "1e99")
+  files = each("rules sun", "missing sun")
+  outcome = outcome_of(["at noon ramp to 20 over 1h"], one_day, "--step {step} {files}")
+  expect outcome.exit_code == 2 and outcome.stdout == ""
+  expect outcome.stderr.starts_with("setpoints: --step")
+}
+
+test "targets that aren't whole steps are never passed" with scenarios {
+  rules: [Str; 2] = ["at 06:00 ramp to 21.3 over 11m", "at 18:00 ramp to 20.2 over 11m"]
+  expect changes("0.5", rules, one_day) == ["00:00,20.50", "06:06,21.00", "18:06,20.50"]
+}
+
+test "the targets of a stage that the run never reaches count too" with scenarios {
+  rules: [Str; 3] = [
+    "at 06:00 ramp to 21.3 over 1h",
+    "from 2028-01-01",
+    "at 06:00 ramp to 25 over 1h",
+  ]
+  expect changes("0.5", rules, one_day) == ["00:00,21.50"]
+}
+
+test "a step with no multiple within the targets gets no setpoints" with scenarios {
+  rules: [Str; 2] = ["at 06:00 ramp to 18.4 over 1h", "at 18:00 ramp to 18.1 over 1h"]
+  expect outcome_of(rules, one_day, "--step 0.5 rules sun") == CommandResult {
+    exit_code: 1,
+    stderr: "setpoints: rules: no multiple of --step 0.50 lies between the coldest target, 18.10, "
+      + "and the hottest, 18.40. Make a target a whole number of steps, or use another step\n",
+  }
+
+  expect outcome_of(rules, ["soon"], "--step 0.5 rules sun").stderr
+    .starts_with("setpoints: sun:2: ")
+}
+
+test "the help describes the step" with scenarios {
+  expect outcome_of([], [], "--help").stdout.contains("--step STEP  print the nearest multiple")
+}
