@@ -99,6 +99,15 @@ fn report_error(exit_code: u8, message: Str) -> u8 {
   io.report(exit_code, "setpoints: {system.unquoted_line(message)}")
 }
 
+// If its number is left out, --step takes a file's name, and cli only says that a file is missing.
+fn clarified(error: cli.Error) -> cli.Error {
+  if error.reason is :too_few and Env.args().any(argument => argument == "--step") {
+    cli.invalid("setpoints", "expected a number after --step, and both SCHEDULE and SUN_TABLE")
+  } else {
+    error
+  }
+}
+
 fn main() -> u8 {
   // Apart from --help, the output is that of one run, and the exit code says if that failed.
   claim never uses Stdout except [run, cli.read, cli.report]
@@ -111,7 +120,7 @@ fn main() -> u8 {
 
   claim if run called { (result == 0) == (run returned _) }
 
-  options = cli.read<Options>("setpoints") catch e { return cli.report(e) }
+  options = cli.read<Options>("setpoints") catch e { return cli.report(clarified(e)) }
   run(options) catch failure {
     return match failure {
       :mistake(message) => report_error(1, message)

@@ -114,6 +114,28 @@ test "a wrong step exits with 2, ahead of anything that's wrong with the files" 
   expect outcome.stderr.starts_with("setpoints: --step")
 }
 
+test "a missing step is named, wherever the option stands" with scenarios {
+  command = each(
+    "--step rules sun",
+    "rules --step sun",
+    "rules sun --step",
+    "--step= rules sun",
+    "--step -- rules sun",
+    "--step",
+  )
+
+  outcome = outcome_of(tomatoes, one_day, command)
+  expect outcome.exit_code == 2 and outcome.stdout == ""
+  expect outcome.stderr.contains("--step")
+}
+
+test "a missing file isn't blamed on a step that wasn't given" with scenarios {
+  expect outcome_of(tomatoes, one_day, "rules") == CommandResult {
+    exit_code: 2,
+    stderr: "setpoints: too few arguments for SCHEDULE SUN_TABLE: expected 2 (see --help)\n",
+  }
+}
+
 test "targets that aren't whole steps are never passed" with scenarios {
   rules: [Str; 2] = ["at 06:00 ramp to 21.3 over 11m", "at 18:00 ramp to 20.2 over 11m"]
   expect changes("0.5", rules, one_day) == ["00:00,20.50", "06:06,21.00", "18:06,20.50"]
