@@ -199,9 +199,24 @@ fn Move.value(self) -> Int {
   (exact + 0.5).floor().to_int() else panic("it's a temperature")
 }
 
-// Returns none if a sunset is before 10:00, or no stage or no rule is in force when the table
-// begins.
-fn expected_rows(stages: [Stage], days: [Day], clock: Clock) -> List<Text>? {
+// Looks further and further from the value, warmer side first, for a whole number of steps that's
+// no hotter than some target and no colder than some target.
+fn in_steps(value: Int, step: Int, targets: [Int]) -> Int? {
+  for distance in 0..step {
+    for near in [value + distance, value - distance] {
+      if near % step != 0 { continue }
+      if targets.any(target => near <= target) and targets.any(target => near >= target) {
+        return near
+      }
+    }
+  }
+
+  none
+}
+
+// Returns none if a sunset is before 10:00, no stage or no rule is in force when the table begins,
+// or a setpoint can't be put in steps.
+fn expected_rows(stages: [Stage], days: [Day], clock: Clock, step: Int?) -> List<Text>? {
   if days.any(day => day.sunset is some(sunset) and sunset < 600) { return none }
   if stages[0].from is some(row) and row > 0 { return none }
   due = starts(stages, days, clock)
@@ -209,6 +224,7 @@ fn expected_rows(stages: [Stage], days: [Day], clock: Clock) -> List<Text>? {
   var last = (days.size + 1) * 1440
   while clock.shows(last) >= days.size * 1440 { last -= 1 }
 
+  targets = stages.flat_map(stage => stage.rules.map(rule => Int(rule.target)))
   var rows: List<Text> = ["time,setpoint"]
   var current: Move? = none
   for now in -9 * 1440..=max(first, last) {
@@ -219,7 +235,16 @@ fn expected_rows(stages: [Stage], days: [Day], clock: Clock) -> List<Text>? {
 
     if now == first and current is none { return none }
     edit move = current else continue
-    if first <= now <= last { rows.push("{clock.label(now)},{degrees_text(move.value())}") }
+    if first <= now <= last {
+      shown = if step is some(size) {
+        try in_steps(move.value(), size, targets)
+      } else {
+        move.value()
+      }
+
+      rows.push("{clock.label(now)},{degrees_text(shown)}")
+    }
+
     move.elapsed += 1
   }
 
@@ -230,12 +255,13 @@ fn expect_same_as_model(rules: [Rule], days: [Day], clock: Clock) {
   expect_stages_same_as_model([Stage { from: none, rules }], days, clock)
 }
 
-fn expect_stages_same_as_model(stages: [Stage], days: [Day], clock: Clock) {
-  modeled = expected_rows(stages, days, clock)
+fn expect_stages_same_as_model(stages: [Stage], days: [Day], clock: Clock, step: Int? = none) {
+  modeled = expected_rows(stages, days, clock, step)
+  option = if step is some(size) { "--step {degrees_text(size)} " } else { "" }
   scenarios.run(main.main, autostart: false, () => {
     write_file("rules", schedule_source(stages, clock))
     write_file("sun", table_source(days, clock))
-    outcome = run_command("rules sun")
+    outcome = run_command("{option}rules sun")
     expected = modeled else {
       expect outcome.exit_code == 1 and outcome.stdout == ""
       return
@@ -465,4 +491,38 @@ test "a stage that begins on any day around the table matches the model" with sc
     Stage { from: each(-8..=4), rules: later },
   ]
   expect_stages_same_as_model(stages, [Day { sunrise: 360, sunset: 1080 }; 2], :steady)
+}
+
+type StepSize = Int where 1 <= it <= 1000
+
+test "setpoints in steps match the model" (
+  step: StepSize,
+  dates: Calendar,
+  stages: GridStages,
+  days: GridDays,
+) with scenarios {
+  set_time_limit(120s)
+  expect_stages_same_as_model(
+    dates.stages(stages.map(rules => rules.map(rule => rule.rule()))),
+    days.map(day => day.day()),
+    :steady,
+    step,
+  )
+}
+
+// Generated targets are seldom close together. These ramps pass through every hundredth between
+// theirs, on a day when the clock changes.
+test "each step matches the model, between targets that are close together" with scenarios {
+  set_time_limit(120s)
+  rules: List<Rule> = [
+    Rule { anchor: :clock, time: 60, target: each(-126, -100, -26, 0, 24), ramp: 600 },
+    Rule { anchor: :clock, time: 720, target: each(-24, 25, 149), ramp: 600 },
+  ]
+
+  expect_stages_same_as_model(
+    [Stage { from: none, rules }],
+    [Day { sunrise: 360, sunset: 1080 }],
+    :changing(:autumn, 0),
+    each(1, 2, 7, 30, 50, 1000),
+  )
 }
