@@ -39,7 +39,7 @@ fn mistake_in(file: cli.File, mistake: Mistake) -> Failure {
 }
 
 fn read_plan(options: Options) -> (Plan, Rounding) {
-  // The plan follows what the parsers made of the two files.
+  // The plan and the rounding follow the step and what the parsers made of the two files.
   claim if succeeds {
     any schedule.parse(schedule_text) returned rules {
       any sun_table.parse(sun_text) returned sun {
@@ -50,6 +50,7 @@ fn read_plan(options: Options) -> (Plan, Rounding) {
             identical(file, options.sun_table) and contents == sun_text.bytes
           })
           and result.0.follows(rules, sun)
+          and result.1.follows(options.step, rules)
       }
     }
   }

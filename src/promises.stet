@@ -4,6 +4,7 @@ import ./curve { never_jumps, set_out_within_targets }
 import ./due { each_is_due_once, falls_in, is_day, is_due, midnight, wins }
 import ./plan { Plan }
 import ./ramp { Minute, Temperature, pace }
+import ./rounding { Rounding, Step }
 import ./schedule { Rule, Schedule, Stage }
 import ./sun_table { SunTable }
 
@@ -139,4 +140,56 @@ pub proof fn never_mixes_stages(
   spec has_begun = stage.date.day_number() <= sun.first.day_number() + row
   claim if is_due(schedule, sun, upper, row, minute) { not has_begun }
   claim if is_due(schedule, sun, lower, row, minute) { has_begun }
+}
+
+// What's printed is a whole number of steps, and less than one step from the setpoint in
+// hundredths. With the step of 0.01 that's used by default, it's that setpoint itself.
+pub proof fn prints_whole_steps_near_the_setpoint(
+  plan: Plan,
+  rounding: Rounding,
+  schedule: Schedule,
+  sun: SunTable,
+  step: Step,
+  minute: Minute,
+) {
+  require plan.follows(schedule, sun), rounding.follows(step, schedule), plan.start <= minute
+
+  spec setpoint = plan.curve.setpoint(minute)
+  spec printed = rounding.apply(setpoint)
+  claim printed.units % step.units == 0
+  claim (printed.units - setpoint.units).abs() < step.units
+  claim if step == 0.01 { printed == setpoint }
+
+  targets = schedule.rules.map(rule => rule.target)
+  if targets.min() is some(coldest) and targets.max() is some(hottest) {
+    is_never_too_hot_or_cold(plan, schedule, sun, coldest, hottest, minute)
+  }
+}
+
+// No step makes a setpoint colder than the schedule's coldest target, or hotter than its hottest.
+pub proof fn is_never_rounded_too_hot_or_cold(
+  rounding: Rounding,
+  schedule: Schedule,
+  step: Step,
+  coldest: Temperature,
+  hottest: Temperature,
+  setpoint: Temperature,
+) {
+  require rounding.follows(step, schedule)
+  require every rule in schedule.rules { coldest <= rule.target <= hottest }
+  claim coldest <= rounding.apply(setpoint) <= hottest
+}
+
+// What's printed never moves against the setpoint, and moves less than one step further than it.
+pub proof fn rounding_adds_no_jump(
+  rounding: Rounding,
+  schedule: Schedule,
+  step: Step,
+  colder: Temperature,
+  warmer: Temperature,
+) {
+  require rounding.follows(step, schedule), colder <= warmer
+
+  spec rise = rounding.apply(warmer).units - rounding.apply(colder).units
+  claim 0 <= rise < warmer.units - colder.units + step.units
 }
