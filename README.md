@@ -18,6 +18,30 @@ exits with 2 for a wrong command line or a file that can't be read, and with 3 i
 
 Both files have to be UTF-8. Bytes that aren't are a mistake on the line of the first one.
 
+## Your controller's steps
+
+If your controller only takes half degrees, say, give that as `--step`:
+
+    out/setpoints --step 0.5 examples/tomatoes.schedule examples/sun.csv
+
+The rows above then become:
+
+    time,setpoint
+    2027-02-27 00:00,16.50
+    2027-02-27 00:01,16.00
+    ...
+
+- The step is a number from `0.01` to `10`, in the schedule's unit, written as a temperature is.
+  Anything else is a wrong command line. Without the option, it's `0.01`, which changes nothing.
+- Each setpoint is printed as the nearest multiple of the step, counting from zero. One that's
+  exactly between two gets the warmer, so with `0.5`, 18.25 is 18.50 and -0.75 is -0.50.
+- The step only changes what's printed. Rules still take over from the value in hundredths.
+- **A step never takes you past your hottest target or your coldest.** If the nearest multiple
+  would, the one on the other side is printed. So with `0.5`, a hottest target of 21.3 is held at
+  21.00, and not 21.50. Every target in the schedule counts, whatever its stage.
+- If no multiple lies from the coldest target to the hottest, as with 18.1 and 18.4 and a step of
+  `0.5`, the program says so, prints no setpoints and exits with 1.
+
 ## The schedule
 
     # Tomatoes, in °C
@@ -130,8 +154,9 @@ day. It can only go on the row before, and only if that row has no sunrise and n
 
 ## What's proved, and what's tested
 
-The proofs begin with the rules, limits, stages, zone and sun times as they were read, and end with
-the bytes that are printed. They hold for every schedule, table and time zone, within one run.
+The proofs begin with the step, rules, limits, stages, zone and sun times as they were read, and end
+with the bytes that are printed. They hold for every schedule, table, time zone and step, within one
+run. "No jumps" and "Ramps" are about the setpoint in hundredths, before it's put in steps.
 
 - **When rules start.** Each rule is due just once on each day of its stage that has its anchor: at
   the first minute when the clock reaches that time, plus its offset in real minutes, or else at the
@@ -146,14 +171,20 @@ the bytes that are printed. They hold for every schedule, table and time zone, w
   between your coldest target and your hottest. That holds from one stage to the next too.
 - **Ramps.** One that's left alone stays within half a hundredth of a straight line, reaches its
   target on time and holds it until another rule is due.
-- **The range.** The setpoint is never hotter than the hottest target, or colder than the coldest.
+- **The range.** The setpoint is never hotter than the hottest target, or colder than the coldest,
+  with or without a step.
+- **Steps.** What's printed is a whole number of steps, and less than one step from the setpoint in
+  hundredths. It's the nearest multiple that isn't beyond every target, or the warmer of two that
+  are as near. It never moves against that setpoint, and moves less than one step further than it
+  does. A step of 0.01 changes nothing.
 - **The rows.** A run that succeeds prints the headings, one row for each real minute in order, and
   nothing else. The rows run from the first minute of the table's first day to the last of its last,
-  and each has the clock's date and time and that minute's setpoint.
+  and each has the clock's date and time and that minute's setpoint, in steps.
 - **Refusals.** No setpoint is printed until both files have been read and accepted, and a run that
-  fails never exits with 0. Once each file is accepted, the pair is refused in just two cases.
-  One is a table that begins before a `from` with no rule above it. The other is that no rule has
+  fails never exits with 0. Once each file is accepted, the run is refused in just three cases.
+  One is a table that begins before a `from` with no rule above it. Another is that no rule has
   started by the first midnight, which can't happen if the day before has a rule with a clock time.
+  The third is a step with no multiple from the coldest target to the hottest.
 - **The schedule's lines.** None is passed over, other than blanks and comments, and the rules and
   stages keep the order of their lines.
 - **The table's lines.** An accepted table has as many days as it has lines, other than empty ones
@@ -170,10 +201,12 @@ These are only tested:
   generated extra columns and open quotes, and files with six kinds of invalid UTF-8.
 - Reading a `from` line's date, and which day a limit means. Picking the nearest time is proved, but
   measuring from 06:00 or 18:00 and the offset is only tested, with every time on five anchors.
+- Reading `--step`, its default, and refusing a wrong one before either file is read.
 - That a comment ends where an editor shows its line to end. Every character is tried.
 - Which exit code a failure gets, and which way a value between two hundredths is rounded.
 - That a zone's name gives the right clock changes, for a few zones.
 
 The tests also compare the whole output with a separate, slow model, on a steady clock and around
-nine kinds of clock change, with and without limits and stages. They run ten years of days through
-the built program, with and without a zone, and with a new stage on every day.
+nine kinds of clock change, with and without limits and stages, and with generated steps. They run
+ten years of days through the built program, with and without a zone, with a new stage on every day,
+and with a step.

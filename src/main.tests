@@ -40,6 +40,15 @@ test "the example of limits and stages does what the README says" with scenarios
   })
 }
 
+test "the example of a step does what the README says" with scenarios {
+  with_tool(() => {
+    rows = run_command("--step 0.5 rules sun").stdout.lines()
+    expect rows.size == 1 + 3 * 1440
+    expect rows[1] == "2027-02-27 00:00,16.50" and rows[2] == "2027-02-27 00:01,16.00"
+    expect rows[1..].all(row => row.ends_with(".00") or row.ends_with(".50"))
+  })
+}
+
 test "a mistake is reported with its file and line, and no setpoints" with scenarios {
   with_tool(() => {
     write_file("typo", "# Night\nat sunset ramp too 16 over 1h\n")

@@ -1,6 +1,6 @@
 #!/bin/sh
-# Runs the built program, $PROGRAM, on ten years of days, with and without a time zone, with a new
-# stage on every day, and then with nowhere to write.
+# Runs the built program, $PROGRAM, on ten years of days, with and without a time zone, with a step,
+# with a new stage on every day, and then with nowhere to write.
 set -eu
 
 cat > rules <<'END'
@@ -33,6 +33,18 @@ test "$(wc -l < out)" -eq $((1 + 3653 * 1440))
 # In winter the sun's rule comes second and sets the day's temperature, and in summer the clock's.
 grep -qx '2036-12-21 12:00,18.00' out
 grep -qx '2036-06-21 12:00,22.00' out
+
+# In steps of 0.6, the multiples nearest to 16 and 22 are 16.2 and 22.2, and the second is too hot.
+"$PROGRAM" --step 0.6 rules sun > stepped
+paste -d, out stepped | awk -F, '
+  $1 != $3 { print "another time: " $0; exit 1 }
+  NR == 1 { next }
+  { plain = int($2 * 100 + 0.5); printed = int($4 * 100 + 0.5) }
+  printed % 60 != 0 { print "not a whole number of steps: " $0; exit 1 }
+  printed < 1600 || printed > 2200 { print "beyond every target: " $0; exit 1 }
+  plain >= 2190 && printed == 2160 { next }
+  printed - plain > 30 || plain - printed >= 30 { print "not the nearest: " $0; exit 1 }
+'
 
 # In a zone that changes at midnight, each row is one real minute after the last, with no jump.
 echo 'timezone America/Santiago' | cat rules - > zoned
