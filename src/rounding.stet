@@ -46,6 +46,9 @@ pub fn Rounding.new(step: Step, schedule: Schedule) -> Rounding {
 
 // Returns the nearest multiple of the step that isn't beyond every target.
 pub fn Rounding.apply(self, setpoint: Temperature) -> Temperature {
+  // This spares a run without --step a division on every row.
+  if @step == 0.01 { return setpoint.clamp(@lowest, @highest) }
+
   // Adding half of the divisor rounds to the nearest, and a tie to the warmer.
   steps = (2 * setpoint.units + @step.units).floor_div(2 * @step.units)
   Degrees.units(steps * @step.units).clamp(@lowest, @highest)
