@@ -154,37 +154,44 @@ day. It can only go on the row before, and only if that row has no sunrise and n
 
 ## What's proved, and what's tested
 
-The proofs begin with the step, rules, limits, stages, zone and sun times as they were read, and end
-with the bytes that are printed. They hold for every schedule, table, time zone and step, within one
-run. "No jumps" and "Ramps" are about the setpoint in hundredths, before it's put in steps.
+The proofs start from your step, schedule and table as the program has read them, and end with what
+it prints. The reading itself is mostly only tested, as listed below. They hold for every schedule,
+table, time zone and step, but only within one run: there may be a jump where two runs meet.
 
-- **When rules start.** Each rule is due just once on each day of its stage that has its anchor: at
-  the first minute when the clock reaches that time, plus its offset in real minutes, or else at the
-  limit that this is outside. Without its anchor, it's due only at its `not after` time. A ramp
-  starts in each such minute and in no other, with the target and duration of the rule that wins any
-  tie. Beyond the table's ends, a sun rule is due every 24 real hours, unless it's at a limit.
-  src/due.stet has the definitions.
-- **Limits and stages.** No rule starts outside its limits, or for a day that isn't in its stage.
-- **No jumps.** Each rule takes over from the value reached so far. From one minute to the next, the
-  setpoint moves no more than the ramp in force needs to (rounded up to a hundredth), unless an
-  `over 0m` rule starts. So without such a rule, it never moves faster than your shortest ramp would
-  between your coldest target and your hottest. That holds from one stage to the next too.
+- **When rules start.** Each rule is due just once for each day of its stage. That's when the clock
+  first reaches its anchor, plus any offset in real minutes, or at its limit if it would be outside
+  it. On a day without its sunrise or sunset, it's due only if it has a `not after` time, and at
+  that time. Beyond the table's ends, a sun rule is due every 24 real hours, unless it's at a limit.
+  A ramp starts whenever a rule is due, and at no other time. src/due.stet has the definitions.
+- **Ties.** Of the rules that are due in one minute, the one written last sets the target and the
+  duration. If they only share that minute because the clock jumped, the one with the latest time
+  does.
+- **Limits and stages.** No rule starts outside its limits, or for a day that isn't in its stage. An
+  offset or a limit can still carry its start into another stage's day.
+- **No jumps.** Each rule takes over from the value reached so far, from one stage to the next too.
+  Unless an `over 0m` rule starts, the setpoint moves no more in a minute than its ramp needs to,
+  rounded up to a hundredth. So without such a rule, it's never faster than your shortest ramp would
+  be between your coldest target and your hottest.
 - **Ramps.** One that's left alone stays within half a hundredth of a straight line, reaches its
   target on time and holds it until another rule is due.
 - **The range.** The setpoint is never hotter than the hottest target, or colder than the coldest,
-  with or without a step.
-- **Steps.** What's printed is a whole number of steps, and less than one step from the setpoint in
-  hundredths. It's the nearest multiple that isn't beyond every target, or the warmer of two that
-  are as near. It never moves against that setpoint, and moves less than one step further than it
-  does. A step of 0.01 changes nothing.
+  with or without a step. Those are the targets of the whole schedule, and not of the day's stage.
+- **Steps.** What's printed is a whole number of steps, and less than one step from the setpoint
+  that you'd get without `--step`. It's the nearest multiple within the range above, or the warmer
+  of two that are as near. A step of 0.01 changes nothing.
+- **Steps and jumps.** "No jumps" and "Ramps" are about the setpoint before it's put in steps.
+  What's printed never moves the opposite way. It moves a whole step or more at a time, but always
+  less than one step further than that setpoint.
 - **The rows.** A run that succeeds prints the headings, one row for each real minute in order, and
   nothing else. The rows run from the first minute of the table's first day to the last of its last,
   and each has the clock's date and time and that minute's setpoint, in steps.
-- **Refusals.** No setpoint is printed until both files have been read and accepted, and a run that
-  fails never exits with 0. Once each file is accepted, the run is refused in just three cases.
-  One is a table that begins before a `from` with no rule above it. Another is that no rule has
-  started by the first midnight, which can't happen if the day before has a rule with a clock time.
-  The third is a step with no multiple from the coldest target to the hottest.
+- **Refusals.** No setpoint is printed until both files have been read and accepted. If the command
+  line is right, the program exits with 0 only when it has printed every row. Two files that are
+  each right by themselves are refused in just three cases:
+  - The table begins before a `from` that has no rule above it.
+  - No rule has started by the first midnight. That can't happen if the day before has a rule with a
+    clock time.
+  - No multiple of the step lies from the coldest target to the hottest.
 - **The schedule's lines.** None is passed over, other than blanks and comments, and the rules and
   stages keep the order of their lines.
 - **The table's lines.** An accepted table has as many days as it has lines, other than empty ones
@@ -199,11 +206,13 @@ These are only tested:
 - Reading the words of a rule and the rows of the table, accepting every file that's right, and
   finding each mistake and its line. Every time and duration is tried, and so are tables with
   generated extra columns and open quotes, and files with six kinds of invalid UTF-8.
-- Reading a `from` line's date, and which day a limit means. Picking the nearest time is proved, but
-  measuring from 06:00 or 18:00 and the offset is only tested, with every time on five anchors.
+- Reading a `from` line's date.
+- Which day a limit's time falls on, such as the evening before or the coming night. Every time is
+  tried on five anchors.
 - Reading `--step`, its default, and refusing a wrong one before either file is read.
 - That a comment ends where an editor shows its line to end. Every character is tried.
-- Which exit code a failure gets, and which way a value between two hundredths is rounded.
+- That a wrong command line doesn't exit with 0, and which exit code each failure gets.
+- That a value exactly between two hundredths is rounded to the warmer.
 - That a zone's name gives the right clock changes, for a few zones.
 
 The tests also compare the whole output with a separate, slow model, on a steady clock and around
