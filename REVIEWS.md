@@ -51,3 +51,48 @@ another is given.
      `from 2030-01-01` with a target of 25 changes those days of 2027 to 21.50.
    - A single target of 18.3 with `--step 0.5` is refused with exit code 1, and isn't printed as
      18.50.
+
+## 2027-01-06, at aa923bc (a second look)
+
+**No bug found.** This looked where the review above didn't, and used the release build.
+
+### What was tried
+
+- 96 runs of a whole year, with the sun worked out for 12 places, from the equator to Svalbard. Also
+  1,860 short runs around 62 kinds of clock change, which were found by searching every zone from
+  1973 to 2023. Each had random rules, limits, stages and a step, and a table with shuffled columns
+  and notes that look like headings or dates. All matched a new model in Python, byte for byte.
+- The minute of each clock change in about 600 zones, in 2024, 2028, 2038 and 2100, against
+  Python's. Only Moldova, Morocco, Western Sahara and parts of Canada differ. Cuba differs just in
+  keeping summer time through the winter of 2026 to 2027. These look like changes in the zone data,
+  and not slips in reading it, but that still can't be checked offline.
+- About 170 odd inputs: line breaks and control characters between two rows, names that resemble
+  zones, numbers that would overflow, a decimal comma, and command lines that aren't UTF-8.
+- Output that's closed, read-only, non-blocking or one byte over a size limit, and signals during a
+  run. None lost a row and exited with 0. A table that arrives slowly or is replaced during the run
+  changes nothing, and nor do `TZ` and the locale.
+- A year of 20,000 tied rules, a table of 16,000 columns and a comment of 50 MB each took under 2 s.
+
+### For the owner to decide
+
+Each of these exits with 0 and gives no warning, and none breaks a written rule. The worst is first.
+The table is examples/sun.csv, unless another is given.
+
+1. **A limit on the 12-hour clock heats the house all night.** Take `at sunrise ramp to 22 over 1h`
+   and `at sunset not before 6:00 ramp to 12 over 1h`, where 6 pm was meant. The limit is read as
+   06:00 the next morning, so every night is held at 22, and the house cools only from 06:00 until
+   sunrise. This is a likelier way into item 2 above. The same slip in the table is refused.
+2. **In the polar night, the day's heat never ends.** Take
+   `at sunrise not after 08:00 ramp to 22 over 1h` and
+   `at sunset not before 17:00 ramp to 12 over 1h`. On days with `none,none`, only the first rule
+   starts, so 22 is held around the clock. This is the other side of item 1 above. That item's
+   advice to add a `not after` time has a cost too: `sunrise not before 05:00 not after 09:00`
+   starts at 05:00 on a day with `01:20,24:10`, and at 09:00 on the next day, with `none,none`.
+3. **A sunset may fall after the next day's sunrise.** Take 22 from sunrise and 12 from sunset, each
+   over 1h. The row `2027-02-27,07:32,38:14`, a slip for `18:14`, is accepted ahead of
+   `2027-02-28,07:30,18:16`, though the two can't both be true. That night is held at 22, and the
+   next afternoon is at 12 from 15:14. Should such a row be refused?
+4. **`timezone EST` has no daylight saving, though `CET` has.** With the row
+   `2027-07-01,05:29,20:31` in New York's local time, the rows end in `-05:00`, and not `-04:00`. A
+   controller that reads the offset would run an hour late all summer. Likewise `Etc/GMT+1` prints
+   `-01:00`. That's what the zone database means by those names, but README.md doesn't warn of it.
