@@ -27,3 +27,9 @@ pub fn turns(rules: [Str], days: [Str]) -> List<Text> {
 
   found
 }
+
+pub fn expect_refusal(rules: [Str], days: [Str], beginning: Str) {
+  outcome = outcome_of(rules, days)
+  expect outcome.exit_code == 1 and outcome.stdout == ""
+  expect outcome.stderr.starts_with("setpoints: {beginning}")
+}

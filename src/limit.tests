@@ -1,5 +1,5 @@
 import server/scenarios
-import ./helpers { turns }
+import ./helpers { expect_refusal, turns }
 
 test "a rule starts at a limit only when it would be outside it" with scenarios {
   rules: [Str; 3] = [
@@ -128,4 +128,35 @@ test "a latest time is enough to begin a table in the polar night" with scenario
   ]
 
   expect turns(rules, ["2027-12-21,none,none"])[0] == "2027-12-21 00:30,14.00"
+}
+
+test "a limit on the 12-hour clock is refused on its line" with scenarios {
+  anchor = each("sunset not before 6:00", "sunset not after 9:00", "sunrise - 1h not after 18:00")
+  slip = "at {anchor} ramp to 12 over 1h"
+  expect_refusal(["at sunrise ramp to 22 over 1h", slip], ["2027-02-27,07:32,18:14"], "rules:2: ")
+}
+
+test "a limit that's 6 hours away is refused, even in a stage that isn't reached" with scenarios {
+  rules: [Str; 4] = [
+    "at sunrise ramp to 22 over 1h",
+    "at sunset ramp to 12 over 1h",
+    "from 2028-01-01",
+    "at sunset + 3h not after 03:00 ramp to 12 over 1h",
+  ]
+
+  expect_refusal(rules, ["2027-02-27,07:32,18:14"], "rules:4: ")
+}
+
+test "a limit may be a minute less than 6 hours away, on either side" with scenarios {
+  rules: [Str; 2] = [
+    "at sunrise - 1h not before 23:01 not after 10:59 ramp to 22 over 1h",
+    "at sunset + 3h not before 15:01 not after 02:59 ramp to 12 over 1h",
+  ]
+
+  expect turns(rules, ["2027-11-29,12:05,13:10"]) == [
+    "2027-11-29 10:59,12.00",
+    "2027-11-29 11:59,22.00",
+    "2027-11-29 16:10,22.00",
+    "2027-11-29 17:10,12.00",
+  ]
 }

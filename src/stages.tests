@@ -1,6 +1,6 @@
 // Examples of the whole output for schedules with stages.
 import server/scenarios { CommandResult }
-import ./helpers { outcome_of, turns }
+import ./helpers { expect_refusal, outcome_of, turns }
 
 test "a rule may be carried into another stage's day, either way" with scenarios {
   rules: [Str; 7] = [
@@ -98,12 +98,6 @@ test "a stage that begins with the table covers the run-in" with scenarios {
   days: [Str; 1] = ["2027-03-01,07:00,18:00"]
   expect turns(rules, days)[0] == "2027-03-01 01:00,10.00"
   expect outcome_of(rules, days) == outcome_of(rules[1..], days)
-}
-
-fn expect_refusal(rules: [Str], days: [Str], beginning: Str) {
-  outcome = outcome_of(rules, days)
-  expect outcome.exit_code == 1 and outcome.stdout == ""
-  expect outcome.stderr.starts_with("setpoints: {beginning}")
 }
 
 test "a stage that the run never reaches is still checked" with scenarios {
