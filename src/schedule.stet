@@ -51,6 +51,20 @@ pub type Schedule {
         and @stages[i].date.day_number() < @stages[j].date.day_number()
     }
   }
+  claim every rule in @rules {
+    is_near(rule.limits.not_before, rule.anchor) and is_near(rule.limits.not_after, rule.anchor)
+  }
+
+// Whether the limit, if there is one, is less than 6 hours from where its rule would start if the
+// sun rose at 06:00 and set at 18:00.
+spec fn is_near(given: Limit?, anchor: Anchor) -> Bool {
+  minutes = given else return true
+  match anchor {
+    :clock(_) => false
+    :sun(:sunrise, offset) => (minutes - (6 * 60 + offset)).abs() < 6 * 60
+    :sun(:sunset, offset) => (minutes - (18 * 60 + offset)).abs() < 6 * 60
+  }
+}
 
 // Whether the day is before the date of each `from` below the rule, and not before that of any
 // above it. A first `from` that has no rule above it covers earlier days too.

@@ -171,6 +171,28 @@ test "every limit means its nearest time, or the later of two that are as near" 
   }
 }
 
+fn is_accepted(anchor: Str, side: Str, minutes: Int, hour_width: Size) -> Bool {
+  word = "{(minutes / 60).zero_pad(hour_width)}:{(minutes % 60).zero_pad(2)}"
+  mistake_in("at {anchor} not {side} {word} ramp to 18 over 1h") == "no mistake"
+}
+
+test "if a limit is accepted, the same limit written 12 hours off is refused" (
+  event: SunEvent,
+  offset: Offset,
+) {
+  (side, hour_width) = (each("before", "after"), each(1, 2))
+  anchor = "{event.name} {if offset < 0 { "-" } else { "+" }} {offset.abs()}m"
+  var accepted = 0
+  for morning in 0..720 {
+    halves = [morning, morning + 720].count(at => is_accepted(anchor, side, at, hour_width))
+    expect halves <= 1
+    accepted += halves
+  }
+
+  // Only the two times that are exactly 6 hours away are both refused.
+  expect accepted == 719
+}
+
 test "a limit that's on a clock time, repeated or misplaced is refused" {
   (anchor, message) = each(
     ("06:00 not before 05:00", "only a sunrise or a sunset can have a limit"),
