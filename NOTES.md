@@ -26,6 +26,7 @@
 9. No rule ever starts outside its limits, or for a day that isn't in its stage.
 10. With a step, every setpoint that's printed is a whole number of steps.
 11. A printed setpoint is always less than one step from the one that I'd get without the option.
+12. If a limit is accepted, the same limit written 12 hours off is refused.
 
 A step only changes what's printed. Rules 1 and 3 hold of the setpoint in hundredths, which I've
 then asked to see in steps. Rule 4 holds of both.

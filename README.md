@@ -91,8 +91,11 @@ February. The first rule of the new stage starts then, and not at 06:30, so the 
 
 - A rule that would start outside a limit starts at that limit instead, also beyond the table.
 - A limit means the time nearest to where the rule would start if the sun rose at 06:00 and set at
-  18:00, or the later of two that are as near. So `sunset + 3h not after 01:00` means the coming
-  night, and `sunrise - 6h not before 23:00` the evening before.
+  18:00. So `sunset + 3h not after 01:00` means the coming night, and
+  `sunrise - 6h not before 23:00` the evening before.
+- **Use the 24-hour clock.** A limit that's 6 hours or more from that start is a mistake, and the
+  message gives the range. So `sunset` takes 12:01 to 23:59, and `sunset + 3h` takes 15:01 to 02:59.
+  A slip that lands within the range can't be caught, such as `13:00` for `18:00`.
 - On a day whose sunrise or sunset is `none`, a rule tied to it starts at its `not after` time.
   Without one, it doesn't start.
 - It's a mistake to put a limit on a clock time, to repeat or misplace one, or to give a
@@ -168,6 +171,9 @@ table, time zone and step, but only within one run: there may be a jump where tw
   does.
 - **Limits and stages.** No rule starts outside its limits, or for a day that isn't in its stage. An
   offset or a limit can still carry its start into another stage's day.
+- **A limit's range.** In an accepted schedule, every limit is less than 6 hours from where its rule
+  would start if the sun rose at 06:00 and set at 18:00. The check of that range refuses no time
+  within it, and never accepts both of two times that are 12 hours apart.
 - **No jumps.** Each rule takes over from the value reached so far, from one stage to the next too.
   Unless an `over 0m` rule starts, the setpoint moves no more in a minute than its ramp needs to,
   rounded up to a hundredth. So without such a rule, it's never faster than your shortest ramp would
@@ -207,8 +213,8 @@ These are only tested:
   finding each mistake and its line. Every time and duration is tried, and so are tables with
   generated extra columns and open quotes, and files with six kinds of invalid UTF-8.
 - Reading a `from` line's date.
-- Which day a limit's time falls on, such as the evening before or the coming night. Every time is
-  tried on five anchors.
+- That a rule gets the limits that you wrote, and the range that a message gives. Every time is
+  tried on six anchors.
 - Reading `--step`, its default, and refusing a wrong one before either file is read.
 - That a comment ends where an editor shows its line to end. Every character is tried.
 - That a wrong command line doesn't exit with 0, and which exit code each failure gets.

@@ -12,21 +12,32 @@ pub fn are_in_order(not_before: Limit?, not_after: Limit?) -> Bool {
   if not_before is some(earliest) and not_after is some(latest) { earliest <= latest } else { true }
 }
 
+// How far a limit may be from where its rule would typically start. That's under 6 hours, so a time
+// that's 12 hours off one that's allowed is never allowed too.
+pub const reach = 6 * 60 - 1
+
 // Returns the limit that a time of day stands for, in a rule that would typically start at
-// `typical`.
-pub fn nearest_to(typical: Int, time_of_day: Int) -> Limit {
+// `typical`, or none if it's out of reach.
+pub fn near(typical: Int, time_of_day: Int) -> Limit? {
   require -minutes_per_day <= typical <= 2 * minutes_per_day, 0 <= time_of_day < minutes_per_day
 
-  // It's that time of day, and any other is further away, or as near and earlier.
-  claim result.floor_mod(24 * 60) == time_of_day
+  claim if result is some(limit) {
+    limit.floor_mod(24 * 60) == time_of_day and (limit - typical).abs() < 6 * 60
+  }
+
   claim every other: Int {
-    if other.floor_mod(24 * 60) == time_of_day {
-      (result - typical).abs() < (other - typical).abs()
-        or ((result - typical).abs() == (other - typical).abs() and other <= result)
+    if other.floor_mod(24 * 60) == time_of_day and (other - typical).abs() < 6 * 60 {
+      result is some(limit) and limit == other
     }
   }
 
-  // Of two that are half a day away, this takes the later.
-  latest = typical + minutes_per_day / 2
-  latest - (latest - time_of_day).floor_mod(minutes_per_day)
+  earliest = typical - reach
+  minutes = earliest + (time_of_day - earliest).floor_mod(minutes_per_day)
+  if minutes <= typical + reach { minutes } else { none }
+}
+
+// If a limit is accepted, the same limit written 12 hours off is refused.
+pub proof fn refuses_one_of_am_and_pm(typical: Int, morning: Int) {
+  require -minutes_per_day <= typical <= 2 * minutes_per_day, 0 <= morning < 12 * 60
+  claim near(typical, morning) is none or near(typical, morning + 12 * 60) is none
 }

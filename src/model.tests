@@ -141,14 +141,25 @@ fn Rule.usual_start(self, index: Int, days: [Day], clock: Clock) -> Start? {
 
 // Looks further and further from the rule's start on a day from 06:00 to 18:00, later side first.
 fn Rule.meaning_of(self, limit: Int) -> Int {
-  (sun, offset) = @due_on(Day { sunrise: 360, sunset: 1080 }) else panic("that day has both")
+  typical = @typical_start()
   for distance in 0..=720 {
-    for time in [sun + offset + distance, sun + offset - distance] {
+    for time in [typical + distance, typical - distance] {
       if time.floor_mod(1440) == limit { return time }
     }
   }
 
   panic("every time of day was tried")
+}
+
+fn Rule.typical_start(self) -> Int {
+  (sun, offset) = @due_on(Day { sunrise: 360, sunset: 1080 }) else panic("that day has both")
+  sun + offset
+}
+
+fn Rule.has_far_limit(self) -> Bool {
+  [@not_before, @not_after].any(
+    limit => limit is some(time) and (@meaning_of(time) - @typical_start()).abs() >= 360
+  )
 }
 
 fn Rule.start(self, index: Int, days: [Day], clock: Clock) -> Start? {
@@ -214,9 +225,10 @@ fn in_steps(value: Int, step: Int, targets: [Int]) -> Int? {
   none
 }
 
-// Returns none if a sunset is before 10:00, no stage or no rule is in force when the table begins,
-// or a setpoint can't be put in steps.
+// Returns none if a limit is too far away, a sunset is before 10:00, no stage or no rule is in
+// force when the table begins, or a setpoint can't be put in steps.
 fn expected_rows(stages: [Stage], days: [Day], clock: Clock, step: Int?) -> List<Text>? {
+  if stages.any(stage => stage.rules.any(rule => rule.has_far_limit())) { return none }
   if days.any(day => day.sunset is some(sunset) and sunset < 600) { return none }
   if stages[0].from is some(row) and row > 0 { return none }
   due = starts(stages, days, clock)
@@ -369,8 +381,17 @@ test "each clock change matches the model, wherever it comes in the table" with 
   expect_same_as_model(rules, days, :changing(change, each(-1..=2)))
 }
 
-// Gives a sun rule these limits, in whichever order is allowed.
+// Gives a sun rule the nearest limits to these that it can have, so that few runs are refused.
 fn Rule.limited(self, one: Int?, other: Int?) -> Rule {
+  @with_limits(one.map(time => @within_reach(time)), other.map(time => @within_reach(time)))
+}
+
+fn Rule.within_reach(self, limit: Int) -> Int {
+  @meaning_of(limit).clamp(@typical_start() - 359, @typical_start() + 359).floor_mod(1440)
+}
+
+// Gives a sun rule these limits, in whichever order is allowed.
+fn Rule.with_limits(self, one: Int?, other: Int?) -> Rule {
   if @anchor is :clock { return self }
   if one is some(first) and other is some(second) and @meaning_of(first) > @meaning_of(second) {
     return Rule { ..self, not_before: other, not_after: one }
@@ -389,6 +410,14 @@ fn LimitedGridRule.rule(self) -> Rule {
 test "rules with limits match the model" (rules: LimitedGridRules, days: GridDays) with scenarios {
   set_time_limit(120s)
   expect_same_as_model(rules.map(rule => rule.rule()), days.map(day => day.day()), :steady)
+}
+
+test "limits at any distance match the model" (drawn: LimitedGridRule, days: GridDays)
+    with scenarios {
+  set_time_limit(120s)
+  rule = drawn.base.rule().with_limits(drawn.not_before?.count(), drawn.not_after?.count())
+  noon = Rule { anchor: :clock, time: 720, target: 2000, ramp: 60 }
+  expect_same_as_model([rule, noon], days.map(day => day.day()), :steady)
 }
 
 data LimitedNearRule { base: NearRule, not_before: Step?, not_after: Step? }

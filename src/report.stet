@@ -4,7 +4,7 @@ import time
 import ./plan { Plan }
 import ./ramp { Minute, minutes_per_day }
 import ./rounding { Rounding }
-import ./wall_clock { WallClock }
+import ./wall_clock { WallClock, hours_and_minutes, time_of }
 
 // The headings, and then one row for each of the plan's minutes, in order.
 pub spec fn report_of(plan: Plan, rounding: Rounding) -> [u8] {
@@ -32,10 +32,6 @@ spec fn label_of(clock: WallClock, minute: Minute) -> [u8] {
     :zoned(_) if shown < minute => local + ['-'] + time_of(minute - shown)
     :zoned(_) => local + ['+'] + time_of(shown - minute)
   }
-}
-
-spec fn time_of(minutes: Int) -> [u8] {
-  zero_padded(minutes / 60, 2) + [':'] + zero_padded(minutes % 60, 2)
 }
 
 // Prints a row at a time, so that a long table's output isn't held in memory.
@@ -75,12 +71,6 @@ fn label(clock: WallClock, minute: Minute) -> Text {
   }
 
   text
-}
-
-fn hours_and_minutes(minutes: Size) -> Text {
-  claim result == time_of(minutes)
-
-  "{(minutes / 60).zero_pad(2)}:{(minutes % 60).zero_pad(2)}"
 }
 
 expect label(:steady, 0) == "1970-01-01 00:00"

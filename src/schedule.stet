@@ -12,9 +12,9 @@ import unicode
 import ./limit { Limit, Limits }
 import ./ramp { Degrees, Span, Temperature, minutes_per_day }
 import ./reading { Mistake, parse_time, unexpected }
-import ./wall_clock { WallClock }
+import ./wall_clock { WallClock, hours_and_minutes }
 
-// A limit's day is chosen as if the sun always rose and set at its typical time.
+// A limit's day and range are chosen as if the sun always rose and set at its typical time.
 pub table SunEvent | typical_time: ClockTime {
   sunrise          | 6 * 60
   sunset           | 18 * 60
@@ -264,6 +264,10 @@ fn Line.offset(edit self) -> Offset {
 }
 
 fn Line.limits(edit self, anchor: Anchor) -> Limits {
+  claim if succeeds {
+    is_near(result.not_before, anchor) and is_near(result.not_after, anchor)
+  }
+
   var not_before: Limit? = none, not_after: Limit? = none
   while @eat("not") {
     :sun(event, offset) = anchor else fail @mistake("only a sunrise or a sunset can have a limit")
@@ -272,8 +276,8 @@ fn Line.limits(edit self, anchor: Anchor) -> Limits {
       "before" if not_before is not none => fail @mistake(`"not before" was already given`)
       "after" if not_after is not none => fail @mistake(`"not after" was already given`)
       "before" if not_after is not none => fail @mistake(`"not before" has to come first`)
-      "before" => not_before = limit.nearest_to(typical, @clock_time())
-      "after" => not_after = limit.nearest_to(typical, @clock_time())
+      "before" => not_before = @limit_near(typical)
+      "after" => not_after = @limit_near(typical)
       other => fail unexpected(@number, `"before" or "after"`, other)
     }
   }
@@ -288,9 +292,14 @@ fn Line.limits(edit self, anchor: Anchor) -> Limits {
   Limits { not_before, not_after }
 }
 
-fn Line.clock_time(edit self) -> ClockTime {
+fn Line.limit_near(edit self, typical: Int) -> Limit {
   word = @word()
-  parse_clock_time(word) else fail unexpected(@number, "a time from 00:00 to 23:59", word)
+  minutes = parse_clock_time(word) else fail unexpected(@number, "a time from 00:00 to 23:59", word)
+  if limit.near(typical, minutes) is some(found) { return found }
+
+  earliest = hours_and_minutes((typical - limit.reach).floor_mod(minutes_per_day))
+  latest = hours_and_minutes((typical + limit.reach).floor_mod(minutes_per_day))
+  fail unexpected(@number, "a limit from {earliest} to {latest} (use the 24-hour clock)", word)
 }
 
 fn Line.temperature(edit self) -> Temperature {

@@ -153,21 +153,31 @@ test "a limit may mean the coming night, or the evening before" {
   expect limits_of("sunrise - 6h not before 23:00") == Limits { not_before: -60 }
 }
 
-test "every limit means its nearest time, or the later of two that are as near" {
-  (anchor, typical) = each(
-    ("sunrise - 24h", -1080),
-    ("sunrise - 6h1m", -1),
-    ("sunrise", 360),
-    ("sunset", 1080),
-    ("sunset + 24h", 2520),
+test "every limit means its nearest time, and is refused if that's 6 hours or more away" {
+  (anchor, typical, range) = each(
+    ("sunrise - 24h", -1080, "00:01 to 11:59"),
+    ("sunrise - 6h1m", -1, "18:00 to 05:58"),
+    ("sunrise", 360, "00:01 to 11:59"),
+    ("sunset", 1080, "12:01 to 23:59"),
+    ("sunset + 3h", 1260, "15:01 to 02:59"),
+    ("sunset + 24h", 2520, "12:01 to 23:59"),
   )
 
+  hour_width = each(1, 2)
   for minutes in 0..1440 {
-    word = "{minutes / 60}:{(minutes % 60).zero_pad(2)}"
+    word = "{(minutes / 60).zero_pad(hour_width)}:{(minutes % 60).zero_pad(2)}"
     times = [-2, -1, 0, 1, 2].map(day => day * 1440 + minutes)
-    nearest = times.min_by(time => ((time - typical).abs(), -time)) else panic("there are five")
-    expect limits_of("{anchor} not before {word} not after {word}")
-      == Limits { not_before: nearest, not_after: nearest }
+    nearest = times.min_by(time => (time - typical).abs()) else panic("there are five")
+    if (nearest - typical).abs() < 360 {
+      expect limits_of("{anchor} not before {word} not after {word}")
+        == Limits { not_before: nearest, not_after: nearest }
+      continue
+    }
+
+    for side in ["before", "after"] {
+      expect mistake_in("at {anchor} not {side} {word} ramp to 18 over 1h")
+        == "1: expected a limit from {range} (use the 24-hour clock), but found \"{word}\""
+    }
   }
 }
 
@@ -220,11 +230,22 @@ test "limits that cross are refused, going by the times that they mean" {
   anchor = each(
     "sunrise not before 06:01 not after 06:00",
     "sunset + 3h not before 01:00 not after 22:00",
-    "sunrise not before 05:00 not after 18:01",
+    "sunrise - 6h not before 05:00 not after 18:01",
   )
 
   expect mistake_in("at {anchor} ramp to 18 over 1h")
     .starts_with(`1: "not before" means a later time than "not after". `)
+}
+
+test "a limit that's too far away is reported ahead of limits that cross" {
+  (limits, word) = each(
+    ("not before 05:00 not after 18:01", "18:01"),
+    ("not before 12:00 not after 07:00", "12:00"),
+    ("not before 17:00 not after 19:00", "17:00"),
+  )
+
+  expect mistake_in("at sunrise {limits} ramp to 18 over 1h")
+    == "1: expected a limit from 00:01 to 11:59 (use the 24-hour clock), but found \"{word}\""
 }
 
 const any_rule = "at 06:00 ramp to 18 over 1h"

@@ -88,3 +88,13 @@ pub fn WallClock.passes(self, reading: Reading) -> Minute {
 
   minute
 }
+
+pub spec fn time_of(minutes: Int) -> [u8] {
+  zero_padded(minutes / 60, 2) + [':'] + zero_padded(minutes % 60, 2)
+}
+
+pub fn hours_and_minutes(minutes: Size) -> Text {
+  claim result == time_of(minutes)
+
+  "{(minutes / 60).zero_pad(2)}:{(minutes % 60).zero_pad(2)}"
+}
