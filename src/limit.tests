@@ -160,3 +160,30 @@ test "a limit may be a minute less than 6 hours away, on either side" with scena
     "2027-11-29 17:10,12.00",
   ]
 }
+
+test "under the midnight sun, the day's heat starts at its earliest time" with scenarios {
+  rules: [Str; 2] = [
+    "at sunrise not before 05:00 ramp to 22 over 1h",
+    "at 21:00 ramp to 12 over 1h",
+  ]
+
+  days: [Str; 3] = ["2027-05-17,01:20,24:40", "2027-05-18,00:40,none", "2027-05-19,none,none"]
+  daily: [Str; 4] = ["05:00,12.00", "06:00,22.00", "21:00,22.00", "22:00,12.00"]
+  expect turns(rules, days)
+    == [17, 18, 19].flat_map(day => daily.map(turn => "2027-05-{day} {turn}"))
+}
+
+test "in the polar night, each rule with a limit starts, and no other does" with scenarios {
+  rules: [Str; 3] = [
+    "at sunrise not before 05:00 not after 08:00 ramp to 22 over 1h",
+    "at sunrise + 2h ramp to 25 over 1h",
+    "at sunset + 30m not before 17:00 ramp to 12 over 1h",
+  ]
+
+  expect turns(rules, ["2027-12-21,none,none"]) == [
+    "2027-12-21 08:00,12.00",
+    "2027-12-21 09:00,22.00",
+    "2027-12-21 17:00,22.00",
+    "2027-12-21 18:00,12.00",
+  ]
+}
