@@ -122,6 +122,26 @@ pub proof fn never_starts_outside_its_limits(
   }
 }
 
+// A rule that has a limit is due once for every day of its stage, whatever the sun does.
+pub proof fn a_limited_rule_misses_no_day(
+  plan: Plan,
+  schedule: Schedule,
+  sun: SunTable,
+  rule: Rule,
+  row: Int,
+) {
+  require plan.follows(schedule, sun), schedule.rules.has(rule)
+  require rule.limits.not_before is not none or rule.limits.not_after is not none
+  require is_day(sun, row), schedule.is_in_stage(rule, sun.first.day_number() + row)
+  claim any start: Minute {
+    is_due(schedule, sun, rule, row, start) and every minute: Minute {
+      if is_due(schedule, sun, rule, row, minute) { minute == start }
+    }
+  }
+
+  each_is_due_once(schedule, sun)
+}
+
 // Two rules with a `from` line between them never start for the same day. The upper one only starts
 // for days before its date, and the lower one only from then on.
 pub proof fn never_mixes_stages(
