@@ -14,7 +14,8 @@
 1. My plants never get a jump that I didn't ask for. A rule takes over from the value reached so
    far, at midnight as at any other time, and even where one stage gives way to the next.
 2. Each rule of a day's stage starts when its anchor really falls that day, or at its limit if
-   that's outside it, wherever I wrote it in the stage.
+   that's outside it, wherever I wrote it in the stage. With no sunrise or sunset, it starts at its
+   `not after` time, or without one, at its `not before` time.
 3. A ramp that's left alone goes straight to my target, gets there on time and stays there.
 4. The setpoint is never hotter than my hottest target, or colder than my coldest.
 5. When rules are due in the same minute, the one that I wrote last wins, and the others do nothing.
@@ -27,6 +28,7 @@
 10. With a step, every setpoint that's printed is a whole number of steps.
 11. A printed setpoint is always less than one step from the one that I'd get without the option.
 12. If a limit is accepted, the same limit written 12 hours off is refused.
+13. A rule that has a limit is due once for every day of its stage, whatever the sun does.
 
 A step only changes what's printed. Rules 1 and 3 hold of the setpoint in hundredths, which I've
 then asked to see in steps. Rule 4 holds of both.

@@ -96,8 +96,8 @@ February. The first rule of the new stage starts then, and not at 06:30, so the 
 - **Use the 24-hour clock.** A limit that's 6 hours or more from that start is a mistake, and the
   message gives the range. So `sunset` takes 12:01 to 23:59, and `sunset + 3h` takes 15:01 to 02:59.
   A slip that lands within the range can't be caught, such as `13:00` for `18:00`.
-- On a day whose sunrise or sunset is `none`, a rule tied to it starts at its `not after` time.
-  Without one, it doesn't start.
+- On a day whose sunrise or sunset is `none`, a rule tied to it starts at its `not after` time, or
+  without one, at its `not before` time. With neither, it doesn't start.
 - It's a mistake to put a limit on a clock time, to repeat or misplace one, or to give a
   `not before` that means a later time than its `not after`. They may be equal.
 
@@ -149,8 +149,11 @@ Times are on the 24-hour clock, and a sunset earlier than `10:00`, such as `8:45
 
 Write a sunset after midnight as `24:03`, on the row of the day that it ends. Write `none` on a day
 with no sunrise or no sunset, and the rules tied to it won't start that day, unless they have a
-`not after` time. If that leaves no rule in force at the first midnight, the program says so and
-stops.
+limit. If that leaves no rule in force at the first midnight, the program says so and stops.
+
+**Near the poles, give every sun rule a limit,** so that it starts every day. `none` doesn't tell
+polar day from polar night, so a rule starts at the same limit in both. One with both limits starts
+at its `not after` time, even under the midnight sun.
 
 There's no way to write a sunrise before its own day's midnight, as can happen next to the polar
 day. It can only go on the row before, and only if that row has no sunrise and no earlier sunset.
@@ -163,14 +166,16 @@ table, time zone and step, but only within one run: there may be a jump where tw
 
 - **When rules start.** Each rule is due just once for each day of its stage. That's when the clock
   first reaches its anchor, plus any offset in real minutes, or at its limit if it would be outside
-  it. On a day without its sunrise or sunset, it's due only if it has a `not after` time, and at
-  that time. Beyond the table's ends, a sun rule is due every 24 real hours, unless it's at a limit.
-  A ramp starts whenever a rule is due, and at no other time. src/due.stet has the definitions.
+  it. On a day without its sunrise or sunset, it's due at its `not after` time, or without one, at
+  its `not before` time, or with neither, not at all. Beyond the table's ends, a sun rule is due
+  every 24 real hours, unless it's at a limit. A ramp starts whenever a rule is due, and at no other
+  time. src/due.stet has the definitions.
 - **Ties.** Of the rules that are due in one minute, the one written last sets the target and the
   duration. If they only share that minute because the clock jumped, the one with the latest time
   does.
 - **Limits and stages.** No rule starts outside its limits, or for a day that isn't in its stage. An
-  offset or a limit can still carry its start into another stage's day.
+  offset or a limit can still carry its start into another stage's day. A rule that has a limit is
+  due once for every day of its stage, whatever the sun does.
 - **A limit's range.** In an accepted schedule, every limit is less than 6 hours from where its rule
   would start if the sun rose at 06:00 and set at 18:00. The check of that range refuses no time
   within it, and never accepts both of two times that are 12 hours apart.

@@ -30,10 +30,12 @@ spec fn offset_of(rule: Rule, sun: SunTable, row: Int) -> Int {
   if rule.anchor is :sun(_, offset) { offset + (row - nearest_row(sun, row)) * 24 * 60 } else { 0 }
 }
 
-// Whether the day is in the rule's stage, and has its anchor or a `not after` time to stand for it.
+// Whether the day is in the rule's stage, and has its anchor or a limit to stand for it.
 pub spec fn starts_on(schedule: Schedule, sun: SunTable, rule: Rule, row: Int) -> Bool {
   schedule.is_in_stage(rule, sun.first.day_number() + row)
-    and (anchor_time(rule, sun, row) is not none or rule.limits.not_after is not none)
+    and (anchor_time(rule, sun, row) is not none
+      or rule.limits.not_before is not none
+      or rule.limits.not_after is not none)
 }
 
 // Whether `minute` is the rule's offset, in real minutes, from the first minute at which the clock
@@ -76,7 +78,8 @@ spec fn is_within_limits(
     }
 }
 
-// Whether the rule has waited until `minute` for its `not before` time.
+// Whether the rule has waited until `minute` for its `not before` time, or has nothing else to go
+// by that day.
 spec fn is_held_back(
   clock: WallClock,
   sun: SunTable,
@@ -84,9 +87,11 @@ spec fn is_held_back(
   row: Int,
   minute: Minute,
 ) -> Bool {
-  falls_in(clock, sun, rule.limits.not_before, row, minute) and any usual: Minute {
-    is_usual_start(clock, sun, rule, row, usual) and usual < minute
-  }
+  has_nothing_else = anchor_time(rule, sun, row) is none and rule.limits.not_after is none
+  falls_in(clock, sun, rule.limits.not_before, row, minute)
+    and (has_nothing_else or any usual: Minute {
+      is_usual_start(clock, sun, rule, row, usual) and usual < minute
+    })
 }
 
 // Whether the rule's `not after` time has come at `minute`, and its usual start is later or never.

@@ -38,7 +38,7 @@ test "a limit may fall on the day before or after, beyond the table too" with sc
   ]
 }
 
-test "with no sunrise or sunset, a rule starts at its latest time or not at all" with scenarios {
+test "with no sunrise or sunset, a rule starts at its latest time, or its earliest" with scenarios {
   rules: [Str; 3] = [
     "at sunrise - 1h not before 06:00 not after 08:00 ramp to 20 over 1h",
     "at sunset not before 16:00 ramp to 17 over 1h",
@@ -54,7 +54,9 @@ test "with no sunrise or sunset, a rule starts at its latest time or not at all"
     "2027-11-26 23:00,14.00",
     "2027-11-27 08:00,14.00",
     "2027-11-27 09:00,20.00",
-    "2027-11-27 22:00,20.00",
+    "2027-11-27 16:00,20.00",
+    "2027-11-27 17:00,17.00",
+    "2027-11-27 22:00,17.00",
     "2027-11-27 23:00,14.00",
   ]
 }
@@ -121,13 +123,11 @@ test "beyond the table, a limit keeps to the clock as it changes" with scenarios
   expect turns(rules, ["2027-03-28,07:25,20:07"])[0] == "2027-03-28 04:00+02:00,10.00"
 }
 
-test "a latest time is enough to begin a table in the polar night" with scenarios {
-  rules: [Str; 2] = [
-    "at sunrise not after 09:00 ramp to 20 over 1h",
-    "at sunset not after 23:30 ramp to 14 over 1h",
-  ]
-
-  expect turns(rules, ["2027-12-21,none,none"])[0] == "2027-12-21 00:30,14.00"
+test "either limit is enough to begin a table in the polar night" with scenarios {
+  side = each("before", "after")
+  day = "at sunrise not {side} 09:00 ramp to 20 over 1h"
+  night = "at sunset not {side} 23:30 ramp to 14 over 1h"
+  expect turns([day, night], ["2027-12-21,none,none"])[0] == "2027-12-21 00:30,14.00"
 }
 
 test "a limit on the 12-hour clock is refused on its line" with scenarios {
@@ -186,4 +186,24 @@ test "in the polar night, each rule with a limit starts, and no other does" with
     "2027-12-21 17:00,22.00",
     "2027-12-21 18:00,12.00",
   ]
+}
+
+test "with no sunrise, the day after the table can still start on its last evening" with scenarios {
+  rules: [Str; 2] = [
+    "at sunrise - 6h not before 22:30 ramp to 20 over 1h",
+    "at 12:00 ramp to 15 over 1h",
+  ]
+
+  expect turns(rules, ["2027-06-21,none,none"])[2..]
+    == ["2027-06-21 22:30,15.00", "2027-06-21 23:30,20.00"]
+}
+
+test "with no sunrise, an earliest time that's skipped keeps its place in a tie" with scenarios {
+  (limit, winner) = each(("02:10", "10.00"), ("02:50", "20.00"))
+  limited = "at sunrise not before {limit} ramp to 20 over 1h"
+  clock = "at 02:30 ramp to 10 over 1h"
+  (first, second) = each((limited, "{clock}"), ("{clock}", limited))
+  rules: [Str; 4] = ["timezone Europe/Oslo", first, second, "at 12:00 ramp to 15 over 1h"]
+  expect turns(rules, ["2027-03-28,none,none"])[..2]
+    == ["2027-03-28 03:00+02:00,15.00", "2027-03-28 04:00+02:00,{winner}"]
 }

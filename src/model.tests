@@ -165,8 +165,10 @@ fn Rule.has_far_limit(self) -> Bool {
 fn Rule.start(self, index: Int, days: [Day], clock: Clock) -> Start? {
   earliest = @not_before.map(limit => index * 1440 + @meaning_of(limit))
   latest = @not_after.map(limit => index * 1440 + @meaning_of(limit))
-  usual = @usual_start(index, days, clock)
-    else return Start { rule: self, now: clock.wait_for(try latest), time: try latest }
+  usual = @usual_start(index, days, clock) else {
+    limit = latest else try earliest
+    return Start { rule: self, now: clock.wait_for(limit), time: limit }
+  }
 
   var now = usual.now, time = usual.time
   if earliest is some(limit) {

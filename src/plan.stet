@@ -183,7 +183,7 @@ fn Start.is_before(self, other: Start) -> Bool {
 }
 
 // Returns none if the day doesn't have the sunrise or sunset that the rule is tied to, unless the
-// rule has a `not after` time.
+// rule has a limit.
 fn firing_of(schedule: Schedule, sun: SunTable, rule: Rule, row: Int) -> Firing? {
   proved require schedule.is_in_stage(rule, sun.first.day_number() + row)
   claim (result is not none) == starts_on(schedule, sun, rule, row)
@@ -194,7 +194,7 @@ fn firing_of(schedule: Schedule, sun: SunTable, rule: Rule, row: Int) -> Firing?
   earliest = rule.limits.not_before.map(time => start_at(clock, reading_on(sun, row, time), 0))
   latest = rule.limits.not_after.map(time => start_at(clock, reading_on(sun, row, time), 0))
 
-  var start = usual_start(clock, sun, rule, row) else try latest
+  var start = usual_start(clock, sun, rule, row) else latest else try earliest
   if earliest is some(limit) and start.is_before(limit) { start = limit }
   if latest is some(limit) and limit.is_before(start) { start = limit }
 
