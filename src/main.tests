@@ -176,6 +176,20 @@ test "a sunset before 10:00 is refused on its row" with scenarios {
   })
 }
 
+test "a sunset after the next sunrise is refused on its own row" with scenarios {
+  (rows, line) = each(
+    ("2027-02-27,07:32,38:14\n2027-02-28,07:30,18:16\n", 2),
+    ("2027-02-27,07:32,18:14\n2027-02-28,07:30,31:31\n", 3),
+  )
+
+  with_tool(() => {
+    rules = "at sunrise ramp to 22 over 1h\nat sunset ramp to 12 over 1h\n"
+    outcome = run_on(rules, "date,sunrise,sunset\n{rows}")
+    expect outcome.exit_code == 1 and outcome.stdout == ""
+    expect outcome.stderr.starts_with("setpoints: sun:{line}: ")
+  })
+}
+
 // What `day_and_night` prints for one day, given its sunrise and sunset in minutes.
 fn one_day(date: Str, sunrise: Int, sunset: Int) -> CommandResult {
   var stdout = "time,setpoint\n"
