@@ -16,7 +16,19 @@ pub type Sunset = Int where earliest_sunset <= it < 2 * minutes_per_day
 pub data SunDay { sunrise: SunTime?, sunset: Sunset? }
 
 // `days` are consecutive, and begin on `first`.
-pub data SunTable { first: time.Date, days: List<SunDay> } where days.size > 0
+pub type SunTable { pub readonly first: time.Date, pub readonly days: List<SunDay> }
+  where days.size > 0
+  // No sunset comes after the next day's sunrise. The day after the table is like its last.
+  claim every i in 1..@days.size { sets_by_sunrise(@days[i - 1], @days[i]) }
+  claim sets_by_sunrise(@days[@days.size - 1], @days[@days.size - 1])
+
+spec fn sets_by_sunrise(day: SunDay, next: SunDay) -> Bool {
+  if day.sunset is some(sets) and next.sunrise is some(rises) {
+    sets <= 24 * 60 + rises
+  } else {
+    true
+  }
+}
 
 const columns: [Str; 3] = ["date", "sunrise", "sunset"]
 const separators: [csv.Separator; 4] = [',', ';', '\t', '|']

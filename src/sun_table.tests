@@ -209,3 +209,31 @@ test "a table whose headings are split by both tabs and commas may be read by it
 test "a byte-order mark is only allowed on the first line" {
   expect parse("{headings}\u{feff}2027-03-01,06:00,18:00") fails Mistake { line: some(2), .. }
 }
+
+// A sunset of 24:40 is the same time as the next day's sunrise of 00:40.
+type Past = Int where 39 <= it <= 41
+data ShortNight { sunrise: Past?, sunset: Past?, is_after_blank: Bool }
+type ShortNights = List<ShortNight> where 1 <= it.size <= 5
+
+test "a table is refused at its first sunset that's after the next sunrise, and only then" (
+  rows: ShortNights,
+) {
+  var text = "{headings}", wrong_lines = List<Int>()
+  for index, row in rows {
+    if row.is_after_blank { text.add("\n") }
+    sunrise = row.sunrise.map(past => "00:{past}") else "none"
+    sunset = row.sunset.map(past => "24:{past}") else "none"
+    text.add("2027-05-1{index},{sunrise},{sunset}\n")
+
+    next = rows.get(index + 1) else row
+    if row.sunset is some(sets) and next.sunrise is some(rises) and sets > rises {
+      wrong_lines.push(text.count("\n"))
+    }
+  }
+
+  if wrong_lines.first() is some(line) {
+    expect mistake_in(text).starts_with("{line}: expected a sunset no later than ")
+  } else {
+    expect parse(text).days.size == rows.size
+  }
+}
