@@ -29,6 +29,7 @@
 11. A printed setpoint is always less than one step from the one that I'd get without the option.
 12. If a limit is accepted, the same limit written 12 hours off is refused.
 13. A rule that has a limit is due once for every day of its stage, whatever the sun does.
+14. In an accepted table, no sunset comes after the next day's sunrise.
 
 A step only changes what's printed. Rules 1 and 3 hold of the setpoint in hundredths, which I've
 then asked to see in steps. Rule 4 holds of both.
@@ -53,6 +54,8 @@ then asked to see in steps. Rule 4 holds of both.
 - A table can't have two `date`, `sunrise` or `sunset` columns, but other headings may be repeated.
   Every row needs a cell for each heading. A bar, `|`, may also stand for the commas.
 - A sunset at or before its row's sunrise is a mistake, and isn't taken to mean the next day.
+- A sunset after the next row's sunrise is reported after any mistake in that row itself or in its
+  date. Of two such sunsets the earlier is reported, even if the other is on the last row.
 - A temperature that's finer than a hundredth is a mistake, and isn't rounded. `18.500` and `1e1`
   are exact, and are accepted.
 - A setpoint that's exactly between two hundredths is rounded to the warmer one.

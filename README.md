@@ -147,9 +147,15 @@ One that isn't closed on its line, such as a ditto mark (`"`), is a mistake in a
 Times are on the 24-hour clock, and a sunset earlier than `10:00`, such as `8:45`, is a mistake. A
 12-hour table whose sunsets are all at 10 pm or later can't be told from a true one.
 
-Write a sunset after midnight as `24:03`, on the row of the day that it ends. Write `none` on a day
-with no sunrise or no sunset, and the rules tied to it won't start that day, unless they have a
-limit. If that leaves no rule in force at the first midnight, the program says so and stops.
+Write a sunset after midnight as `24:03`, on the row of the day that it ends. One that's later than
+the next row's sunrise is a mistake on the sunset's line. They're compared as written, in any zone,
+and may be equal, as `24:40` and the next row's `00:40` are. The last row is compared with its own
+sunrise, a day later. If either time is `none`, nothing is compared. So above, `38:14` for `18:14`
+is refused, but a smaller slip, such as `28:14`, can't be caught.
+
+Write `none` on a day with no sunrise or no sunset, and the rules tied to it won't start that day,
+unless they have a limit. If that leaves no rule in force at the first midnight, the program says so
+and stops.
 
 **Near the poles, give every sun rule a limit,** so that it starts every day. `none` doesn't tell
 polar day from polar night, so a rule starts at the same limit in both. One with both limits starts
@@ -207,6 +213,8 @@ table, time zone and step, but only within one run: there may be a jump where tw
   stages keep the order of their lines.
 - **The table's lines.** An accepted table has as many days as it has lines, other than empty ones
   and the headings. That each day has its own line's date and times is only tested.
+- **Sunsets.** In an accepted table, no row's sunset comes after the next row's sunrise, and the
+  last row's is no more than a day after its own.
 
 The proofs rely on Stet's libraries for dates, numbers and zones. They don't say that the program
 finishes, or that it can't stop at one of the checks that it makes at run time, on a number's range

@@ -227,11 +227,22 @@ fn in_steps(value: Int, step: Int, targets: [Int]) -> Int? {
   none
 }
 
-// Returns none if a limit is too far away, a sunset is before 10:00, no stage or no rule is in
-// force when the table begins, or a setpoint can't be put in steps.
+// Counts from the midnight that begins the row.
+fn next_sunrise(days: [Day], row: Int) -> Int? {
+  next = days.get(row + 1) else days[row]
+  1440 + try next.sunrise
+}
+
+// Returns none if a limit is too far away, a sunset is before 10:00 or after the next sunrise, no
+// stage or no rule is in force when the table begins, or a setpoint can't be put in steps.
 fn expected_rows(stages: [Stage], days: [Day], clock: Clock, step: Int?) -> List<Text>? {
   if stages.any(stage => stage.rules.any(rule => rule.has_far_limit())) { return none }
-  if days.any(day => day.sunset is some(sunset) and sunset < 600) { return none }
+  for row, day in days {
+    sunset = day.sunset else continue
+    if sunset < 600 { return none }
+    if next_sunrise(days, row) is some(sunrise) and sunrise < sunset { return none }
+  }
+
   if stages[0].from is some(row) and row > 0 { return none }
   due = starts(stages, days, clock)
   first = clock.wait_for(0)
@@ -317,9 +328,30 @@ fn GridDay.day(self) -> Day {
   day_of(@dawn.count(), @dawn.count() + 180 + @daylight.count(), @lacks)
 }
 
+// Brings any sunset that's after the next sunrise back to it, so that few runs are refused.
+fn possible(drawn: [Day]) -> List<Day> {
+  var days = copy drawn
+  for row, edit day in days {
+    sunrise = next_sunrise(drawn, row) else continue
+    day.sunset = day.sunset.map(sunset => min(sunset, sunrise))
+  }
+
+  days
+}
+
 test "every minute matches the model" (rules: GridRules, days: GridDays) with scenarios {
   set_time_limit(120s)
-  expect_same_as_model(rules.map(rule => rule.rule()), days.map(day => day.day()), :steady)
+  expect_same_as_model(
+    rules.map(rule => rule.rule()),
+    possible(days.map(day => day.day())),
+    :steady,
+  )
+}
+
+test "sunsets at any time match the model" (rules: GridRules, days: GridDays) with scenarios {
+  set_time_limit(120s)
+  clock = each(Clock.steady, Clock.changing(:spring, 1), Clock.changing(:autumn, 1))
+  expect_same_as_model(rules.map(rule => rule.rule()), days.map(day => day.day()), clock)
 }
 
 // Generated schedules seldom tie, or leave every ramp unfinished. Many of these pairs do.
@@ -361,7 +393,7 @@ test "rules near a clock change match the model" (
   set_time_limit(120s)
   expect_same_as_model(
     rules.map(rule => rule.rule(change)),
-    days.map(day => day.day(change)),
+    possible(days.map(day => day.day(change))),
     :changing(change, row),
   )
 }
@@ -411,7 +443,11 @@ fn LimitedGridRule.rule(self) -> Rule {
 
 test "rules with limits match the model" (rules: LimitedGridRules, days: GridDays) with scenarios {
   set_time_limit(120s)
-  expect_same_as_model(rules.map(rule => rule.rule()), days.map(day => day.day()), :steady)
+  expect_same_as_model(
+    rules.map(rule => rule.rule()),
+    possible(days.map(day => day.day())),
+    :steady,
+  )
 }
 
 test "limits at any distance match the model" (drawn: LimitedGridRule, days: GridDays)
@@ -419,7 +455,7 @@ test "limits at any distance match the model" (drawn: LimitedGridRule, days: Gri
   set_time_limit(120s)
   rule = drawn.base.rule().with_limits(drawn.not_before?.count(), drawn.not_after?.count())
   noon = Rule { anchor: :clock, time: 720, target: 2000, ramp: 60 }
-  expect_same_as_model([rule, noon], days.map(day => day.day()), :steady)
+  expect_same_as_model([rule, noon], possible(days.map(day => day.day())), :steady)
 }
 
 data LimitedNearRule { base: NearRule, not_before: Step?, not_after: Step? }
@@ -439,7 +475,7 @@ test "limits near a clock change match the model" (
   set_time_limit(120s)
   expect_same_as_model(
     rules.map(rule => rule.rule(change)),
-    days.map(day => day.day(change)),
+    possible(days.map(day => day.day(change))),
     :changing(change, row),
   )
 }
@@ -484,7 +520,7 @@ test "stages match the model" (dates: Calendar, stages: GridStages, days: GridDa
   set_time_limit(120s)
   expect_stages_same_as_model(
     dates.stages(stages.map(rules => rules.map(rule => rule.rule()))),
-    days.map(day => day.day()),
+    possible(days.map(day => day.day())),
     :steady,
   )
 }
@@ -499,7 +535,7 @@ test "stages near a clock change match the model" (
   set_time_limit(120s)
   expect_stages_same_as_model(
     dates.stages(stages.map(rules => rules.map(rule => rule.rule(change)))),
-    days.map(day => day.day(change)),
+    possible(days.map(day => day.day(change))),
     :changing(change, row),
   )
 }
@@ -535,7 +571,7 @@ test "setpoints in steps match the model" (
   set_time_limit(120s)
   expect_stages_same_as_model(
     dates.stages(stages.map(rules => rules.map(rule => rule.rule()))),
-    days.map(day => day.day()),
+    possible(days.map(day => day.day())),
     :steady,
     step,
   )

@@ -3,6 +3,7 @@ import csv
 import time
 import ./ramp { minutes_per_day }
 import ./reading { Mistake, parse_time, unexpected }
+import ./wall_clock { hours_and_minutes }
 
 // Minutes after the midnight that begins the row's date. In a northern summer the sun can set after
 // the next midnight, which the table writes as 24:03.
@@ -66,7 +67,7 @@ fn read_rows(text: Str) -> SunTable {
 
   first = read_date(reader)
   var days: List<SunDay> = [read_day(reader)]
-  var previous = first
+  var previous = first, previous_line = reader.line
   while reader.next() {
     invariant reader.lines == text.lines() and reader.rows_read() == 1 + days.size
 
@@ -75,11 +76,23 @@ fn read_rows(text: Str) -> SunTable {
       fail unexpected(reader.line, "the day after {previous}", "{date}")
     }
 
-    days.push(read_day(reader))
-    previous = date
+    day = read_day(reader)
+    check_night(previous_line, days[days.size - 1], day, "the next row's sunrise")
+    days.push(day)
+    (previous, previous_line) = (date, reader.line)
   }
 
+  last = days[days.size - 1]
+  check_night(previous_line, last, last, "a day after this last row's sunrise")
   SunTable { first, days }
+}
+
+// Fails if the sunset of `day`, which is on `line`, comes after the sunrise of `next`.
+fn check_night(line: Size, day: SunDay, next: SunDay, sunrise_name: Str) {
+  if day.sunset is some(sets) and next.sunrise is some(rises) and sets > rises + minutes_per_day {
+    wanted = "a sunset no later than {sunrise_name} at {hours_and_minutes(rises)}"
+    fail unexpected(line, wanted, hours_and_minutes(sets))
+  }
 }
 
 // Returns the separator that gives the most of our headings, whatever the other columns hold. If

@@ -76,7 +76,8 @@ test "every sunrise and sunset is read as its minute" {
   for sunset in 600..2880 {
     sunrise = (sunset - 600) % 1440
     times = [sunrise, sunset].map(at => "{(at / 60).zero_pad(2)}:{(at % 60).zero_pad(2)}")
-    expect parse("{headings}2027-03-01,{times.join(",")}").days == [SunDay { sunrise, sunset }]
+    expect parse("{headings}2027-03-01,{times.join(",")}\n2027-03-02,none,none").days
+      == [SunDay { sunrise, sunset }, SunDay { sunrise: none, sunset: none }]
   }
 }
 
@@ -155,7 +156,7 @@ test "a sunset is refused before 10:00 and read from then on, however its row is
   (sunrise, width) = (each("none", "0:00", "5:30", "09:59"), each(1, 2))
   for minutes in 0..2880 {
     sunset = "{(minutes / 60).zero_pad(width)}:{(minutes % 60).zero_pad(2)}"
-    text = "{headings}2027-06-01,{sunrise},{sunset}"
+    text = "{headings}2027-06-01,{sunrise},{sunset}\n2027-06-02,none,none"
     if minutes < 600 {
       expect mistake_in(text).starts_with("2: expected a sunset at 10:00 or later")
     } else {
@@ -236,4 +237,28 @@ test "a table is refused at its first sunset that's after the next sunrise, and 
   } else {
     expect parse(text).days.size == rows.size
   }
+}
+
+test "the message for a sunset after the next sunrise gives both times" {
+  expect mistake_in("{headings}2027-02-27,07:32,38:14\n2027-02-28,07:30,18:16")
+    == `2: expected a sunset no later than the next row's sunrise at 07:30, but found "38:14"`
+  expect mistake_in("{headings}2027-02-27,07:32,18:14\n2027-02-28,07:30,31:31\n\n\n")
+    == "3: expected a sunset no later than a day after this last row's sunrise at 07:30, "
+      + `but found "31:31"`
+}
+
+test "a mistake in the next row comes ahead of a late sunset, but not one further down" {
+  late = "{headings}2027-02-27,07:32,38:14\n"
+  next = each(
+    "2027-02-30,07:30,18:16",
+    "2027-03-01,07:30,18:16",
+    "2027-02-28,7.30,18:16",
+    "2027-02-28,07:30,6:16",
+    "2027-02-28,11:30,11:16",
+    "2027-02-28,07:30",
+    `2027-02-28,07:30,"18:16`,
+  )
+
+  expect mistake_in("{late}{next}").starts_with("3: ")
+  expect mistake_in("{late}2027-02-28,07:30,18:16\n{next}").starts_with("2: ")
 }
