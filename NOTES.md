@@ -2,12 +2,10 @@
 
 ## Open questions about the spec
 
-1. May `--step` print a setpoint beyond your hottest or coldest target? The nearest multiple can be:
-   with a hottest target of 21.3 and a step of 0.5, it's 21.50. Rule 4 forbids that, and the ticket
-   doesn't lift it, so there the next multiple inward is printed, 21.00.
-2. What should happen if no multiple of the step lies from your coldest target to your hottest, as
-   with 18.1 and 18.4 and a step of 0.5? Any setpoint would break rule 4 or rule 10, so the run is
-   refused, with exit code 1.
+1. Should the first row's sunset also be compared with its own sunrise, a day later? The day before
+   the table is taken to be like that row. So with `00:30,24:40` and then `00:50,24:20`, a guessed
+   sunset at 00:40 follows the first sunrise, and that day is held at the night's target. The ticket
+   only asks this of the last row, so rule 14 covers the table's own rows, and this one is accepted.
 
 ## Rules that must always hold
 

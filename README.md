@@ -129,6 +129,9 @@ minutes. With one:
   `not before 02:30` may start in the second pass of a repeated hour, when the clock shows 02:10
   again. In a tie at a jump, a limited rule's time is its usual one, kept within its limits.
 
+**Name a place,** such as `America/New_York`. Other names may not mean what you'd expect: `EST` has
+no daylight saving, and `Etc/GMT+1` is an hour behind UTC.
+
 The dates of clock changes are built in, so a change in the law needs a newer build.
 
 ## The sun table
@@ -151,7 +154,8 @@ Write a sunset after midnight as `24:03`, on the row of the day that it ends. On
 the next row's sunrise is a mistake on the sunset's line. They're compared as written, in any zone,
 and may be equal, as `24:40` and the next row's `00:40` are. The last row is compared with its own
 sunrise, a day later. If either time is `none`, nothing is compared. So above, `38:14` for `18:14`
-is refused, but a smaller slip, such as `28:14`, can't be caught.
+is refused, but a smaller slip, such as `28:14`, can't be caught. Rules at an equal sunset and
+sunrise are in a tie, so write the sunrise's rule last if it should win.
 
 Write `none` on a day with no sunrise or no sunset, and the rules tied to it won't start that day,
 unless they have a limit. If that leaves no rule in force at the first midnight, the program says so

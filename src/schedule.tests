@@ -75,6 +75,12 @@ test "a schedule may name one time zone, on any line" {
   expect mistake_in("timezone UTC\ntimezone UTC\n{rule}") == "2: the timezone was already given"
 }
 
+test "the zones that the README warns of mean what it says" {
+  july = (time.Date.of(2027, 7, 1) else panic("that's a date")).day_number() * 1440
+  (name, offset) = each(("America/New_York", -240), ("EST", -300), ("Etc/GMT+1", -60))
+  expect parse("timezone {name}\n{any_rule}").clock.offset_at(july) == offset
+}
+
 test "a schedule needs a rule" {
   expect mistake_in(each("", "# nothing yet\n")) == "0: the schedule has no rules"
 }
