@@ -1,9 +1,9 @@
 // How early and how late a rule that's tied to the sun may start.
 import ./ramp { minutes_per_day }
 
-// A time on the clock, as minutes after the midnight that begins the rule's day. It may fall on one
-// of the two days before that, or of the two after.
-pub type Limit = Int where -2 * minutes_per_day <= it < 3 * minutes_per_day
+// A time on the clock, as minutes after the midnight that begins the rule's day. It may fall on the
+// day before that, or the day after.
+pub type Limit = Int where -minutes_per_day <= it < 2 * minutes_per_day
 
 pub data Limits { not_before: Limit? = none, not_after: Limit? = none }
   where are_in_order(not_before, not_after)
@@ -17,9 +17,9 @@ pub fn are_in_order(not_before: Limit?, not_after: Limit?) -> Bool {
 pub const reach = 6 * 60 - 1
 
 // Returns the limit that a time of day stands for, in a rule that would typically start at
-// `typical`, or none if it's out of reach.
+// `typical`, or none if it's out of reach. That start is within a day of 06:00 or of 18:00.
 pub fn near(typical: Int, time_of_day: Int) -> Limit? {
-  require -minutes_per_day <= typical <= 2 * minutes_per_day, 0 <= time_of_day < minutes_per_day
+  require -18 * 60 <= typical <= 42 * 60, 0 <= time_of_day < minutes_per_day
 
   claim if result is some(limit) {
     limit.floor_mod(24 * 60) == time_of_day and (limit - typical).abs() < 6 * 60
@@ -38,6 +38,6 @@ pub fn near(typical: Int, time_of_day: Int) -> Limit? {
 
 // If a limit is accepted, the same limit written 12 hours off is refused.
 pub proof fn refuses_one_of_am_and_pm(typical: Int, morning: Int) {
-  require -minutes_per_day <= typical <= 2 * minutes_per_day, 0 <= morning < 12 * 60
+  require -18 * 60 <= typical <= 42 * 60, 0 <= morning < 12 * 60
   claim near(typical, morning) is none or near(typical, morning + 12 * 60) is none
 }
