@@ -46,8 +46,8 @@ then asked to see in steps. Rule 4 holds of both.
 - Both files are UTF-8, and may have a byte-order mark and CR LF line ends. Any other line break
   within a schedule's line, such as CR alone or U+2028, is a mistake, even in a comment.
 - A table's line ends only at LF or CR LF, so a quoted note may hold any other line break.
-- A table's separator is the one that gives the most of our headings. If a tab on both sides of each
-  comma makes the two equal, either may be taken, and the other isn't tried.
+- A table's separator is the one that gives the most of our headings. If two give as many, as with a
+  tab on both sides of each comma, either may be taken, and the other isn't tried.
 - The schedule's words and the table's `none` are lower case. The table's headings may be any case.
 - A table can't have two `date`, `sunrise` or `sunset` columns, but other headings may be repeated.
   Every row needs a cell for each heading. A bar, `|`, may also stand for the commas.
