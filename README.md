@@ -64,13 +64,17 @@ begins a comment. Limits and stages, below, say when a rule applies.
   held at 18.5. By 1 March it comes before, and the day is held at 21. A limit can fix the order.
 - **Ramps.** At its anchor, a rule takes over from the value reached so far, even in the middle of
   another ramp. It moves in a straight line, reaches its target after its whole duration, and holds
-  it. Setpoints are rounded to the nearest hundredth. `over 0m` asks for a jump.
+  it. Setpoints are rounded to the nearest hundredth, or to the warmer of two that are as near.
+  `over 0m` asks for a jump.
 - **Ties.** When rules start in the same minute, the one written last wins. The others do nothing.
 - **The table's ends.** The days before the table are taken to be like its first, and those after it
   like its last. The schedule starts a week early, at the target of its earliest rule, so the first
   midnight carries on from the evening before. That evening is a guess, so two runs may not meet
   smoothly. To join them, give each table a few real days more at both ends, and drop those rows.
-  To change the rules on a date, use stages in one run.
+  To change the rules on a date, use stages in one run. The guess isn't checked: the first row's
+  sunset isn't compared with its own sunrise, unless it's also the last row. So a table that begins
+  with `00:30,24:40` and `00:50,24:20` is accepted. Its guessed sunset, at 00:40, follows the first
+  sunrise, and that day is held at the night's target.
 
 ### One schedule for the whole year
 
