@@ -1,5 +1,5 @@
 import server/scenarios
-import ./helpers { expect_refusal, turns }
+import ./helpers { outcome_of, refusal_in, starts_and_stops }
 
 test "a rule starts at a limit only when it would be outside it" with scenarios {
   rules: [Str; 3] = [
@@ -8,18 +8,19 @@ test "a rule starts at a limit only when it would be outside it" with scenarios 
     "at sunset not before 18:00 not after 21:00 ramp to 17 over 2h",
   ]
 
-  expect turns(rules, ["2027-02-01,08:22,17:31", "2027-02-02,06:15,21:40"]) == [
-    "2027-02-01 05:45,17.00",
-    "2027-02-01 07:00,21.00",
-    "2027-02-01 18:00,21.00",
-    "2027-02-01 20:00,17.00",
-    "2027-02-02 05:15,17.00",
-    "2027-02-02 06:00,18.50",
-    "2027-02-02 06:30,18.50",
-    "2027-02-02 07:00,21.00",
-    "2027-02-02 21:00,21.00",
-    "2027-02-02 23:00,17.00",
-  ]
+  expect starts_and_stops(outcome_of(rules, ["2027-02-01,08:22,17:31", "2027-02-02,06:15,21:40"]))
+    == [
+      "2027-02-01 05:45,17.00",
+      "2027-02-01 07:00,21.00",
+      "2027-02-01 18:00,21.00",
+      "2027-02-01 20:00,17.00",
+      "2027-02-02 05:15,17.00",
+      "2027-02-02 06:00,18.50",
+      "2027-02-02 06:30,18.50",
+      "2027-02-02 07:00,21.00",
+      "2027-02-02 21:00,21.00",
+      "2027-02-02 23:00,17.00",
+    ]
 }
 
 test "a limit may fall on the day before or after, beyond the table too" with scenarios {
@@ -29,7 +30,7 @@ test "a limit may fall on the day before or after, beyond the table too" with sc
     "at 08:00 ramp to 22 over 1h",
   ]
 
-  expect turns(rules, ["2027-06-21,04:00,22:45"]) == [
+  expect starts_and_stops(outcome_of(rules, ["2027-06-21,04:00,22:45"])) == [
     "2027-06-21 01:00,14.00",
     "2027-06-21 02:00,16.00",
     "2027-06-21 08:00,16.00",
@@ -45,20 +46,21 @@ test "with no sunrise or sunset, a rule starts at its latest time, or its earlie
     "at 22:00 ramp to 14 over 1h",
   ]
 
-  expect turns(rules, ["2027-11-26,11:05,11:58", "2027-11-27,none,none"]) == [
-    "2027-11-26 08:00,14.00",
-    "2027-11-26 09:00,20.00",
-    "2027-11-26 16:00,20.00",
-    "2027-11-26 17:00,17.00",
-    "2027-11-26 22:00,17.00",
-    "2027-11-26 23:00,14.00",
-    "2027-11-27 08:00,14.00",
-    "2027-11-27 09:00,20.00",
-    "2027-11-27 16:00,20.00",
-    "2027-11-27 17:00,17.00",
-    "2027-11-27 22:00,17.00",
-    "2027-11-27 23:00,14.00",
-  ]
+  expect starts_and_stops(outcome_of(rules, ["2027-11-26,11:05,11:58", "2027-11-27,none,none"]))
+    == [
+      "2027-11-26 08:00,14.00",
+      "2027-11-26 09:00,20.00",
+      "2027-11-26 16:00,20.00",
+      "2027-11-26 17:00,17.00",
+      "2027-11-26 22:00,17.00",
+      "2027-11-26 23:00,14.00",
+      "2027-11-27 08:00,14.00",
+      "2027-11-27 09:00,20.00",
+      "2027-11-27 16:00,20.00",
+      "2027-11-27 17:00,17.00",
+      "2027-11-27 22:00,17.00",
+      "2027-11-27 23:00,14.00",
+    ]
 }
 
 test "a limit in a skipped hour keeps its place among the clock's rules" with scenarios {
@@ -69,16 +71,17 @@ test "a limit in a skipped hour keeps its place among the clock's rules" with sc
     "at sunset ramp to 15 over 1h",
   ]
 
-  expect turns(rules, ["2027-03-27,06:28,19:06", "2027-03-28,07:26,20:08"]) == [
-    "2027-03-27 02:20+01:00,15.00",
-    "2027-03-27 03:40+01:00,19.00",
-    "2027-03-27 19:06+01:00,19.00",
-    "2027-03-27 20:06+01:00,15.00",
-    "2027-03-28 03:00+02:00,15.00",
-    "2027-03-28 04:00+02:00,19.00",
-    "2027-03-28 20:08+02:00,19.00",
-    "2027-03-28 21:08+02:00,15.00",
-  ]
+  expect starts_and_stops(outcome_of(rules, ["2027-03-27,06:28,19:06", "2027-03-28,07:26,20:08"]))
+    == [
+      "2027-03-27 02:20+01:00,15.00",
+      "2027-03-27 03:40+01:00,19.00",
+      "2027-03-27 19:06+01:00,19.00",
+      "2027-03-27 20:06+01:00,15.00",
+      "2027-03-28 03:00+02:00,15.00",
+      "2027-03-28 04:00+02:00,19.00",
+      "2027-03-28 20:08+02:00,19.00",
+      "2027-03-28 21:08+02:00,15.00",
+    ]
 }
 
 // The clock skips from 02:00 to 03:00, and the sun rises at 07:25.
@@ -95,7 +98,7 @@ test "in a tie at a jump, a rule's time is its usual one, kept within its limits
   (limited, clock) = ("at {anchor} ramp to 20 over 1h", "at 02:30 ramp to 10 over 1h")
   (first, second) = each((limited, "{clock}"), ("{clock}", limited))
   rules: [Str; 4] = ["timezone Europe/Amsterdam", first, second, "at 12:00 ramp to 15 over 1h"]
-  expect turns(rules, ["2027-03-28,07:25,20:07"])[..2]
+  expect starts_and_stops(outcome_of(rules, ["2027-03-28,07:25,20:07"]))[..2]
     == ["2027-03-28 03:00+02:00,15.00", "2027-03-28 04:00+02:00,{winner}"]
 }
 
@@ -109,7 +112,8 @@ test "a limit in a repeated hour falls in its first pass" with scenarios {
     "at 12:00 ramp to 15 over 1h",
   ]
 
-  expect turns(rules, ["2027-10-31,07:10,17:15"])[0] == "2027-10-31 {start},15.00"
+  expect starts_and_stops(outcome_of(rules, ["2027-10-31,07:10,17:15"]))[0]
+    == "2027-10-31 {start},15.00"
 }
 
 test "beyond the table, a limit keeps to the clock as it changes" with scenarios {
@@ -120,20 +124,23 @@ test "beyond the table, a limit keeps to the clock as it changes" with scenarios
   ]
 
   // The evening before, the clock was an hour behind, and the ramp began at 17:00 by that clock.
-  expect turns(rules, ["2027-03-28,07:25,20:07"])[0] == "2027-03-28 04:00+02:00,10.00"
+  expect starts_and_stops(outcome_of(rules, ["2027-03-28,07:25,20:07"]))[0]
+    == "2027-03-28 04:00+02:00,10.00"
 }
 
 test "either limit is enough to begin a table in the polar night" with scenarios {
   side = each("before", "after")
   day = "at sunrise not {side} 09:00 ramp to 20 over 1h"
   night = "at sunset not {side} 23:30 ramp to 14 over 1h"
-  expect turns([day, night], ["2027-12-21,none,none"])[0] == "2027-12-21 00:30,14.00"
+  outcome = outcome_of([day, night], ["2027-12-21,none,none"])
+  expect starts_and_stops(outcome)[0] == "2027-12-21 00:30,14.00"
 }
 
 test "a limit on the 12-hour clock is refused on its line" with scenarios {
   anchor = each("sunset not before 6:00", "sunset not after 9:00", "sunrise - 1h not after 18:00")
   slip = "at {anchor} ramp to 12 over 1h"
-  expect_refusal(["at sunrise ramp to 22 over 1h", slip], ["2027-02-27,07:32,18:14"], "rules:2: ")
+  outcome = outcome_of(["at sunrise ramp to 22 over 1h", slip], ["2027-02-27,07:32,18:14"])
+  expect refusal_in(outcome).starts_with("rules:2: ")
 }
 
 test "a limit that's 6 hours away is refused, even in a stage that isn't reached" with scenarios {
@@ -144,7 +151,7 @@ test "a limit that's 6 hours away is refused, even in a stage that isn't reached
     "at sunset + 3h not after 03:00 ramp to 12 over 1h",
   ]
 
-  expect_refusal(rules, ["2027-02-27,07:32,18:14"], "rules:4: ")
+  expect refusal_in(outcome_of(rules, ["2027-02-27,07:32,18:14"])).starts_with("rules:4: ")
 }
 
 test "a limit may be a minute less than 6 hours away, on either side" with scenarios {
@@ -153,7 +160,7 @@ test "a limit may be a minute less than 6 hours away, on either side" with scena
     "at sunset + 3h not before 15:01 not after 02:59 ramp to 12 over 1h",
   ]
 
-  expect turns(rules, ["2027-11-29,12:05,13:10"]) == [
+  expect starts_and_stops(outcome_of(rules, ["2027-11-29,12:05,13:10"])) == [
     "2027-11-29 10:59,12.00",
     "2027-11-29 11:59,22.00",
     "2027-11-29 16:10,22.00",
@@ -169,7 +176,7 @@ test "under the midnight sun, the day's heat starts at its earliest time" with s
 
   days: [Str; 3] = ["2027-05-17,01:20,24:40", "2027-05-18,00:40,none", "2027-05-19,none,none"]
   daily: [Str; 4] = ["05:00,12.00", "06:00,22.00", "21:00,22.00", "22:00,12.00"]
-  expect turns(rules, days)
+  expect starts_and_stops(outcome_of(rules, days))
     == [17, 18, 19].flat_map(day => daily.map(turn => "2027-05-{day} {turn}"))
 }
 
@@ -180,7 +187,7 @@ test "in the polar night, each rule with a limit starts, and no other does" with
     "at sunset + 30m not before 17:00 ramp to 12 over 1h",
   ]
 
-  expect turns(rules, ["2027-12-21,none,none"]) == [
+  expect starts_and_stops(outcome_of(rules, ["2027-12-21,none,none"])) == [
     "2027-12-21 08:00,12.00",
     "2027-12-21 09:00,22.00",
     "2027-12-21 17:00,22.00",
@@ -194,7 +201,7 @@ test "with no sunrise, the day after the table can still start on its last eveni
     "at 12:00 ramp to 15 over 1h",
   ]
 
-  expect turns(rules, ["2027-06-21,none,none"])[2..]
+  expect starts_and_stops(outcome_of(rules, ["2027-06-21,none,none"]))[2..]
     == ["2027-06-21 22:30,15.00", "2027-06-21 23:30,20.00"]
 }
 
@@ -204,6 +211,6 @@ test "with no sunrise, an earliest time that's skipped keeps its place in a tie"
   clock = "at 02:30 ramp to 10 over 1h"
   (first, second) = each((limited, "{clock}"), ("{clock}", limited))
   rules: [Str; 4] = ["timezone Europe/Oslo", first, second, "at 12:00 ramp to 15 over 1h"]
-  expect turns(rules, ["2027-03-28,none,none"])[..2]
+  expect starts_and_stops(outcome_of(rules, ["2027-03-28,none,none"]))[..2]
     == ["2027-03-28 03:00+02:00,15.00", "2027-03-28 04:00+02:00,{winner}"]
 }

@@ -1,97 +1,67 @@
 // These tests run the real main on a simulated machine.
 import server/scenarios { CommandResult, run_command, start_command, write_file }
+import ./helpers { outcome_of, outcome_of_files, refusal_in, rows_in, with_files }
+import ./notation { clock_text, degrees_text }
 
 const tomatoes: [u8] = embed "../examples/tomatoes.schedule"
 const whole_year: [u8] = embed "../examples/year.schedule"
 const three_days: [u8] = embed "../examples/sun.csv"
 
-// Runs a test's commands on a machine that has the examples in the files `rules` and `sun`.
-fn with_tool(scene: fn()) {
-  scenarios.run(main, autostart: false, () => {
-    write_file("rules", tomatoes)
-    write_file("sun", three_days)
-    scene()
-  })
-}
-
 test "the example prints a row for every minute of its three days" with scenarios {
-  with_tool(() => {
-    outcome = run_command("rules sun")
-    expect outcome.exit_code == 0 and outcome.stderr == ""
-
-    rows = outcome.stdout.lines()
-    expect rows.size == 1 + 3 * 1440
-    expect rows[0] == "time,setpoint"
-    expect rows[1] == "2027-02-27 00:00,16.25"
-    expect rows[1 + 720] == "2027-02-27 12:00,18.50"
-    expect rows[1 + 1440 + 720] == "2027-02-28 12:00,21.00"
-    expect rows[1 + 2880 + 390] == "2027-03-01 06:30,15.63"
-    expect rows[3 * 1440] == "2027-03-01 23:59,16.26"
-  })
+  rows = rows_in(outcome_of_files(tomatoes, three_days))
+  expect rows.size == 3 * 1440
+  expect rows[0] == "2027-02-27 00:00,16.25"
+  expect rows[720] == "2027-02-27 12:00,18.50"
+  expect rows[1440 + 720] == "2027-02-28 12:00,21.00"
+  expect rows[2880 + 390] == "2027-03-01 06:30,15.63"
+  expect rows[2880 + 1439] == "2027-03-01 23:59,16.26"
 }
 
 test "the example of limits and stages does what the README says" with scenarios {
-  with_tool(() => {
-    rows = run_on(whole_year, three_days).stdout.lines()
-    expect rows.size == 1 + 3 * 1440
-    expect rows[1..=1 + 1440 + 345].all(row => row.ends_with(",20.00"))
-    expect rows[1 + 1440 + 346] == "2027-02-28 05:46,19.97"
-    expect rows[1 + 1440 + 720] == "2027-02-28 12:00,21.00"
-  })
+  rows = rows_in(outcome_of_files(whole_year, three_days))
+  expect rows.size == 3 * 1440
+  expect rows[0..=1440 + 345].all(row => row.ends_with(",20.00"))
+  expect rows[1440 + 346] == "2027-02-28 05:46,19.97"
+  expect rows[1440 + 720] == "2027-02-28 12:00,21.00"
 }
 
 test "the example of a step does what the README says" with scenarios {
-  with_tool(() => {
-    rows = run_command("--step 0.5 rules sun").stdout.lines()
-    expect rows.size == 1 + 3 * 1440
-    expect rows[1] == "2027-02-27 00:00,16.50" and rows[2] == "2027-02-27 00:01,16.00"
-    expect rows[1..].all(row => row.ends_with(".00") or row.ends_with(".50"))
-  })
+  rows = rows_in(outcome_of_files(tomatoes, three_days, "--step 0.5 rules sun"))
+  expect rows.size == 3 * 1440
+  expect rows[0] == "2027-02-27 00:00,16.50" and rows[1] == "2027-02-27 00:01,16.00"
+  expect rows.all(row => row.ends_with(".00") or row.ends_with(".50"))
 }
 
 test "a mistake is reported with its file and line, and no setpoints" with scenarios {
-  with_tool(() => {
+  with_files(tomatoes, three_days, () => {
     write_file("typo", "# Night\nat sunset ramp too 16 over 1h\n")
-    expect run_command("typo sun") == CommandResult {
-      exit_code: 1,
-      stderr: "setpoints: typo:2: expected \"to\", but found \"too\"\n",
-    }
+    expect refusal_in(run_command("typo sun")) == `typo:2: expected "to", but found "too"`
 
     write_file("gap", concat([three_days, "2027-03-03,07:23,18:21\n"]))
-    expect run_command("rules gap") == CommandResult {
-      exit_code: 1,
-      stderr: "setpoints: gap:5: expected the day after 2027-03-01, but found \"2027-03-03\"\n",
-    }
+    expect refusal_in(run_command("rules gap"))
+      == `gap:5: expected the day after 2027-03-01, but found "2027-03-03"`
 
     write_file("empty", "")
-    expect run_command("empty sun")
-      == CommandResult { exit_code: 1, stderr: "setpoints: empty: the schedule has no rules\n" }
+    expect refusal_in(run_command("empty sun")) == "empty: the schedule has no rules"
   })
 }
 
 test "no setpoint is made up for a table that begins with no rule in force" with scenarios {
-  with_tool(() => {
-    write_file("rules", "at sunrise ramp to 20 over 1h\n")
-    write_file("sun", "date,sunrise,sunset\n2027-01-14,none,none\n2027-01-15,11:35,12:15\n")
-    expect run_command("rules sun") == CommandResult {
-      exit_code: 1,
-      stderr: "setpoints: rules: no rule starts on 2027-01-14, so there's no setpoint to begin with. "
-        + "Add a rule with a clock time, or begin the table earlier\n",
-    }
-  })
+  days: [Str; 2] = ["2027-01-14,none,none", "2027-01-15,11:35,12:15"]
+  expect refusal_in(outcome_of(["at sunrise ramp to 20 over 1h"], days))
+    == "rules: no rule starts on 2027-01-14, so there's no setpoint to begin with. "
+      + "Add a rule with a clock time, or begin the table earlier"
 }
 
 test "a file that can't be read, or a wrong command line, exits with 2" with scenarios {
-  with_tool(() => {
-    expect run_command("rules x")
-      == CommandResult { exit_code: 2, stderr: "setpoints: \"x\": no such file or folder\n" }
-    expect run_command("rules").exit_code == 2
-    expect run_command("--help").stdout.contains("SCHEDULE SUN_TABLE")
-  })
+  expect refusal_in(outcome_of_files(tomatoes, three_days, "rules x"), exit_code: 2)
+    == `"x": no such file or folder`
+  expect outcome_of_files(tomatoes, three_days, "rules").exit_code == 2
+  expect outcome_of_files(tomatoes, three_days, "--help").stdout.contains("SCHEDULE SUN_TABLE")
 }
 
 test "a reader that goes away ends the tool with 141" with scenarios {
-  with_tool(() => {
+  with_files(tomatoes, three_days, () => {
     process = start_command("rules sun")
     process.close_output()
     expect process.wait_for_exit(1m) == 141
@@ -130,36 +100,19 @@ fn spoil(lines: [Str], spoiled: [Int], column: Size, ending: Str) -> Text {
 
 test "a stray letter on any line of either file is reported there" with scenarios {
   (line, ending) = (each(3, 5, 6), each("\n", "\r\n"))
-  with_tool(() => {
-    write_file("rules", spoil(spaced_rules, [], 0, ending))
-    write_file("sun", spoil(spaced_days, [], 0, ending))
-    expect run_command("rules sun").exit_code == 0
+  (rules, sun) = (spoil(spaced_rules, [], 0, ending), spoil(spaced_days, [], 0, ending))
+  expect outcome_of_files(rules, sun).exit_code == 0
 
-    // The last line and the table are wrong too, but only the first mistake is reported.
-    for column in 0..=22 {
-      write_file("bad_rules", spoil(spaced_rules, [line, 6], column, ending))
-      write_file("bad_sun", spoil(spaced_days, [line, 6], column, ending))
-      for (command, file) in [("bad_rules bad_sun", "bad_rules"), ("rules bad_sun", "bad_sun")] {
-        outcome = run_command(command)
-        expect outcome.exit_code == 1 and outcome.stdout == ""
-        expect outcome.stderr.starts_with("setpoints: {file}:{line}: ")
-        expect outcome.stderr.lines().size == 1
-      }
-    }
-  })
+  // The last line and the table are wrong too, but only the first mistake is reported.
+  for column in 0..=22 {
+    bad_rules = spoil(spaced_rules, [line, 6], column, ending)
+    bad_sun = spoil(spaced_days, [line, 6], column, ending)
+    expect refusal_in(outcome_of_files(bad_rules, bad_sun)).starts_with("rules:{line}: ")
+    expect refusal_in(outcome_of_files(rules, bad_sun)).starts_with("sun:{line}: ")
+  }
 }
 
 const day_and_night = "at sunrise - 1h ramp to 21 over 1h\nat sunset ramp to 15 over 2h\n"
-
-fn run_on(rules: [u8], sun: [u8]) -> CommandResult {
-  write_file("rules", rules)
-  write_file("sun", sun)
-  run_command("rules sun")
-}
-
-fn refusal(message: Str) -> CommandResult {
-  CommandResult { exit_code: 1, stderr: "setpoints: {message}\n" }
-}
 
 test "a sunset before 10:00 is refused on its row" with scenarios {
   (rows, line, sunset) = each(
@@ -168,12 +121,9 @@ test "a sunset before 10:00 is refused on its row" with scenarios {
     ("2027-07-25,none,none\n2027-07-26,none,00:03\n2027-07-27,01:10,23:50\n", 3, "00:03"),
   )
 
-  with_tool(() => {
-    expect run_on(day_and_night, "date,sunrise,sunset\n{rows}") == refusal(
-      "sun:{line}: expected a sunset at 10:00 or later (use the 24-hour clock, and 24:03 for a "
-        + "sunset after midnight), but found \"{sunset}\""
-    )
-  })
+  expect refusal_in(outcome_of_files(day_and_night, "date,sunrise,sunset\n{rows}"))
+    == "sun:{line}: expected a sunset at 10:00 or later (use the 24-hour clock, and 24:03 for a "
+      + "sunset after midnight), but found \"{sunset}\""
 }
 
 test "a sunset after the next sunrise is refused on its own row" with scenarios {
@@ -182,31 +132,25 @@ test "a sunset after the next sunrise is refused on its own row" with scenarios 
     ("2027-02-27,07:32,18:14\n2027-02-28,07:30,31:31\n", 3),
   )
 
-  with_tool(() => {
-    rules = "at sunrise ramp to 22 over 1h\nat sunset ramp to 12 over 1h\n"
-    outcome = run_on(rules, "date,sunrise,sunset\n{rows}")
-    expect outcome.exit_code == 1 and outcome.stdout == ""
-    expect outcome.stderr.starts_with("setpoints: sun:{line}: ")
-  })
+  rules = "at sunrise ramp to 22 over 1h\nat sunset ramp to 12 over 1h\n"
+  outcome = outcome_of_files(rules, "date,sunrise,sunset\n{rows}")
+  expect refusal_in(outcome).starts_with("sun:{line}: ")
 }
 
 // What `day_and_night` prints for one day, given its sunrise and sunset in minutes.
-fn one_day(date: Str, sunrise: Int, sunset: Int) -> CommandResult {
+fn day_and_night_outcome(date: Str, sunrise: Int, sunset: Int) -> CommandResult {
   var stdout = "time,setpoint\n"
   for minute in 0..1440 {
     value = 1500 + 10 * (minute - sunrise + 60).clamp(0, 60) - 5 * (minute - sunset).clamp(0, 120)
-    stdout.add("{date} {(minute / 60).zero_pad(2)}:{(minute % 60).zero_pad(2)},")
-    stdout.add("{value / 100}.{(value % 100).zero_pad(2)}\n")
+    stdout.add("{date} {clock_text(minute)},{degrees_text(value)}\n")
   }
 
   CommandResult { exit_code: 0, stdout }
 }
 
 test "a sunset at 10:00 is in the morning" with scenarios {
-  with_tool(() => {
-    expect run_on(day_and_night, "date,sunrise,sunset\n2027-11-20,09:00,10:00\n")
-      == one_day("2027-11-20", 540, 600)
-  })
+  expect outcome_of_files(day_and_night, "date,sunrise,sunset\n2027-11-20,09:00,10:00\n")
+    == day_and_night_outcome("2027-11-20", 540, 600)
 }
 
 const ditto_marks = "date,sunrise,sunset,note\n2027-06-01,05:30,20:45,fruit set\n"
@@ -219,26 +163,21 @@ test "a quoted cell that runs past its line is refused where it opens" with scen
     ("date,sunrise,sunset,\"max\ntemp\"\n2027-06-01,05:30,20:45,24\n", 1),
   )
 
-  with_tool(() => {
-    expect run_on(day_and_night, sun) == refusal("sun:{line}: a quote isn't closed on this line")
-  })
+  expect refusal_in(outcome_of_files(day_and_night, sun))
+    == "sun:{line}: a quote isn't closed on this line"
 }
 
 test "a quoted cell on one line may hold separators and doubled quotes" with scenarios {
   sun = "date,sunrise,sunset,\"note, in °C\"\r\n2027-06-01,05:30,20:45,\"6\"\" pots, 21 °C\"\r\n"
-  with_tool(() => {
-    expect run_on(day_and_night, sun) == one_day("2027-06-01", 330, 1245)
-  })
+  expect outcome_of_files(day_and_night, sun) == day_and_night_outcome("2027-06-01", 330, 1245)
 }
 
 test "a degree sign in Windows-1252 is a mistake on its line" with scenarios {
   rules = concat(["at 06:00 ramp to 18 over 1h\n# in ", [0xb0], "C\n"])
   sun = concat(["date,sunrise,sunset,max ", [0xb0], "C\n2027-06-01,05:30,20:45,24\n"])
   message = "this line isn't UTF-8 text. Save the file as UTF-8"
-  with_tool(() => {
-    expect run_on(rules, three_days) == refusal("rules:2: {message}")
-    expect run_on(tomatoes, sun) == refusal("sun:1: {message}")
-  })
+  expect refusal_in(outcome_of_files(rules, three_days)) == "rules:2: {message}"
+  expect refusal_in(outcome_of_files(tomatoes, sun)) == "sun:1: {message}"
 }
 
 const invalid_utf8: List<List<u8>> = [
@@ -254,31 +193,26 @@ test "the first invalid byte's line is reported, ahead of any other mistake" wit
   // This is neither a schedule nor a table, and only its LFs count as line ends.
   text = "\u{feff}°C\r\n\n\"a\rb\u{2028}c\n🍅\n"
   (invalid, has_another) = (invalid_utf8[each(0..invalid_utf8.size)], each(true, false))
-  with_tool(() => {
-    var line = 1
-    for at in 0..=text.size {
-      before = text.slice(0, at) else continue
-      if before.ends_with("\n") { line += 1 }
-      var spoiled = concat([before, invalid, text[at..]])
-      if has_another { spoiled.extend(['\n', 0xb0]) }
+  var line = 1
+  for at in 0..=text.size {
+    before = text.slice(0, at) else continue
+    if before.ends_with("\n") { line += 1 }
+    var spoiled = concat([before, invalid, text[at..]])
+    if has_another { spoiled.extend(['\n', 0xb0]) }
 
-      message = "{line}: this line isn't UTF-8 text. Save the file as UTF-8"
-      expect run_on(spoiled, three_days) == refusal("rules:{message}")
-      expect run_on(tomatoes, spoiled) == refusal("sun:{message}")
-    }
-  })
+    message = "{line}: this line isn't UTF-8 text. Save the file as UTF-8"
+    expect refusal_in(outcome_of_files(spoiled, three_days)) == "rules:{message}"
+    expect refusal_in(outcome_of_files(tomatoes, spoiled)) == "sun:{message}"
+  }
 }
 
 test "a missing file comes first, then the schedule's mistake, then the table's" with scenarios {
   mistakes: List<List<u8>> = [['"'], [0xb0]]
   (rules, sun) = (mistakes[each(0, 1)], mistakes[each(0, 1)])
-  with_tool(() => {
-    outcome = run_on(rules, sun)
-    expect outcome.exit_code == 1 and outcome.stdout == ""
-    expect outcome.stderr.starts_with("setpoints: rules:1: ")
-    for command in ["rules x", "x sun"] {
-      expect run_command(command)
-        == CommandResult { exit_code: 2, stderr: "setpoints: \"x\": no such file or folder\n" }
-    }
-  })
+  outcome = outcome_of_files(rules, sun)
+  expect refusal_in(outcome).starts_with("rules:1: ")
+  for command in ["rules x", "x sun"] {
+    expect refusal_in(outcome_of_files(rules, sun, command), exit_code: 2)
+      == `"x": no such file or folder`
+  }
 }

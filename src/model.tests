@@ -2,8 +2,9 @@
 // watches the clock to see when each rule is due, and then walks through the minutes. It shares no
 // code with the program, and has its own list of clock changes.
 import time as calendar
-import server/scenarios { run_command, write_file }
-import ./main
+import server/scenarios
+import ./helpers { outcome_of_files, refusal_in, rows_in }
+import ./notation { clock_text, degrees_text }
 
 type Anchor = clock | before_sunrise | after_sunrise | before_sunset | after_sunset
 type Hundredths = Int where -99_999 <= it <= 99_999
@@ -67,15 +68,8 @@ fn Clock.wait_for(self, time: Int) -> Int {
   now
 }
 
-fn clock_text(minutes: Int) -> Text { "{(minutes / 60).zero_pad(2)}:{(minutes % 60).zero_pad(2)}" }
-
 fn sun_text(time: Int?) -> Text {
   if time is some(minutes) { clock_text(minutes) } else { "none" }
-}
-
-fn degrees_text(hundredths: Int) -> Text {
-  sign = if hundredths < 0 { "-" } else { "" }
-  "{sign}{hundredths.abs() / 100}.{(hundredths.abs() % 100).zero_pad(2)}"
 }
 
 fn Rule.source(self) -> Text {
@@ -250,7 +244,7 @@ fn expected_rows(stages: [Stage], days: [Day], clock: Clock, step: Int?) -> List
   while clock.shows(last) >= days.size * 1440 { last -= 1 }
 
   targets = stages.flat_map(stage => stage.rules.map(rule => Int(rule.target)))
-  var rows: List<Text> = ["time,setpoint"]
+  var rows = List<Text>()
   var current: Move? = none
   for now in -9 * 1440..=max(first, last) {
     if due.get(now) is some(Start { rule, .. }) {
@@ -281,23 +275,17 @@ fn expect_same_as_model(rules: [Rule], days: [Day], clock: Clock) {
 }
 
 fn expect_stages_same_as_model(stages: [Stage], days: [Day], clock: Clock, step: Int? = none) {
-  modeled = expected_rows(stages, days, clock, step)
   option = if step is some(size) { "--step {degrees_text(size)} " } else { "" }
-  scenarios.run(main.main, autostart: false, () => {
-    write_file("rules", schedule_source(stages, clock))
-    write_file("sun", table_source(days, clock))
-    outcome = run_command("{option}rules sun")
-    expected = modeled else {
-      expect outcome.exit_code == 1 and outcome.stdout == ""
-      return
-    }
+  (rules, sun) = (schedule_source(stages, clock), table_source(days, clock))
+  outcome = outcome_of_files(rules, sun, "{option}rules sun")
+  expected = expected_rows(stages, days, clock, step) else {
+    _ = refusal_in(outcome)
+    return
+  }
 
-    expect outcome.exit_code == 0 and outcome.stderr == ""
-
-    rows = outcome.stdout.lines()
-    expect rows.size == expected.size
-    for index, row in rows { expect row == expected[index] }
-  })
+  rows = rows_in(outcome)
+  expect rows.size == expected.size
+  for index, row in rows { expect row == expected[index] }
 }
 
 // Times are mostly on a coarse grid, so that ties and interruptions are common.

@@ -1,9 +1,6 @@
 import unicode
-
-fn mistake_in(text: Str) -> Text {
-  _ = parse(text) catch mistake { return "{mistake.line else 0}: {mistake.message}" }
-  "no mistake"
-}
+import ./helpers { mistake_in }
+import ./notation { clock_text }
 
 test "a schedule has a rule on each line, among comments and blank lines" {
   text = "\u{feff}# Tomatoes, in °C\r\n\r\n"
@@ -32,37 +29,38 @@ test "the ends of each range are allowed" {
 }
 
 test "a mistake in a rule's wording says what was expected" {
-  expect mistake_in("\n06:00 ramp to 18 over 1h")
+  expect mistake_in(parse, "\n06:00 ramp to 18 over 1h")
     == `2: expected "at", "from" or "timezone", but found "06:00"`
-  expect mistake_in("at sunrise 1h ramp to 18 over 1h") == `1: expected "ramp", but found "1h"`
-  expect mistake_in("at 06:00 ramp 18 over 1h") == `1: expected "to", but found "18"`
-  expect mistake_in("at 06:00 ramp to 18") == `1: expected "over", but found nothing`
-  expect mistake_in("at 06:00 ramp to 18 over 1h 30m")
+  expect mistake_in(parse, "at sunrise 1h ramp to 18 over 1h")
+    == `1: expected "ramp", but found "1h"`
+  expect mistake_in(parse, "at 06:00 ramp 18 over 1h") == `1: expected "to", but found "18"`
+  expect mistake_in(parse, "at 06:00 ramp to 18") == `1: expected "over", but found nothing`
+  expect mistake_in(parse, "at 06:00 ramp to 18 over 1h 30m")
     == `1: expected the end of the line, but found "30m"`
 }
 
 test "a bad anchor is refused" {
   word = each("dawn", "sunrises", "24:00", "6:60", "06:00+1h", "-1h")
-  expect mistake_in("at {word} ramp to 18 over 1h")
+  expect mistake_in(parse, "at {word} ramp to 18 over 1h")
     == "1: expected sunrise, sunset or a time from 00:00 to 23:59, but found \"{word}\""
 }
 
 test "a bad temperature is refused, and never rounded" {
   word = each("warm", "18C", "18,5", "18.125", "-", "99999999999999999999")
-  expect mistake_in("at 06:00 ramp to {word} over 1h")
+  expect mistake_in(parse, "at 06:00 ramp to {word} over 1h")
     == "1: expected a temperature such as 18.5, with at most two decimals, but found \"{word}\""
 }
 
 test "a temperature out of range is refused" {
   word = each("1000", "-1000")
-  expect mistake_in("at 06:00 ramp to {word} over 1h")
+  expect mistake_in(parse, "at 06:00 ramp to {word} over 1h")
     == "1: expected a temperature from -999.99 to 999.99, but found \"{word}\""
 }
 
 test "a bad duration is refused, as a ramp or as an offset" {
   word = each("30", "1h30", "h", "m", "1.5h", "-5m", "30m1h", "24h1m", "9223372036854775807h")
   rule = each("at 06:00 ramp to 18 over {word}", "at sunset + {word} ramp to 18 over 1h")
-  expect mistake_in(rule)
+  expect mistake_in(parse, rule)
     == "1: expected a duration up to 24h, such as 45m or 1h30m, but found \"{word}\""
 }
 
@@ -70,9 +68,10 @@ test "a schedule may name one time zone, on any line" {
   rule = "at 06:00 ramp to 18 over 1h"
   expect parse(rule).clock is :steady
   expect parse("{rule}\ntimezone Etc/GMT-3").clock.offset_at(0) == 180
-  expect mistake_in("timezone Amsterdam\n{rule}")
+  expect mistake_in(parse, "timezone Amsterdam\n{rule}")
     == `1: expected a zone such as Europe/Amsterdam, but found "Amsterdam"`
-  expect mistake_in("timezone UTC\ntimezone UTC\n{rule}") == "2: the timezone was already given"
+  expect mistake_in(parse, "timezone UTC\ntimezone UTC\n{rule}")
+    == "2: the timezone was already given"
 }
 
 test "the zones that the README warns of mean what it says" {
@@ -82,18 +81,17 @@ test "the zones that the README warns of mean what it says" {
 }
 
 test "a schedule needs a rule" {
-  expect mistake_in(each("", "# nothing yet\n")) == "0: the schedule has no rules"
+  expect mistake_in(parse, each("", "# nothing yet\n")) == "0: the schedule has no rules"
 }
 
 test "a comment can't hide the rules after a line that ends in CR alone" {
-  expect mistake_in("\nat 06:00 ramp to 20 over 1h # day\rat 18:00 ramp to 14 over 1h\r")
+  expect mistake_in(parse, "\nat 06:00 ramp to 20 over 1h # day\rat 18:00 ramp to 14 over 1h\r")
     == "2: expected lines that end in LF or CR LF, but found CR alone"
 }
 
 test "every time of day is read as its minute" {
   for minutes in 0..1440 {
-    (hours, rest) = (minutes / 60, (minutes % 60).zero_pad(2))
-    for word in ["{hours}:{rest}", "{hours.zero_pad(2)}:{rest}"] {
+    for word in [clock_text(minutes, hour_width: 1), clock_text(minutes)] {
       expect parse("at {word} ramp to 18 over 1h").rules[0].anchor == :clock(minutes)
     }
   }
@@ -171,7 +169,7 @@ test "every limit means its nearest time, and is refused if that's 6 hours or mo
 
   hour_width = each(1, 2)
   for minutes in 0..1440 {
-    word = "{(minutes / 60).zero_pad(hour_width)}:{(minutes % 60).zero_pad(2)}"
+    word = clock_text(minutes, hour_width)
     times = [-2, -1, 0, 1, 2].map(day => day * 1440 + minutes)
     nearest = times.min_by(time => (time - typical).abs()) else panic("there are five")
     if (nearest - typical).abs() < 360 {
@@ -181,15 +179,15 @@ test "every limit means its nearest time, and is refused if that's 6 hours or mo
     }
 
     for side in ["before", "after"] {
-      expect mistake_in("at {anchor} not {side} {word} ramp to 18 over 1h")
+      expect mistake_in(parse, "at {anchor} not {side} {word} ramp to 18 over 1h")
         == "1: expected a limit from {range} (use the 24-hour clock), but found \"{word}\""
     }
   }
 }
 
 fn is_accepted(anchor: Str, side: Str, minutes: Int, hour_width: Size) -> Bool {
-  word = "{(minutes / 60).zero_pad(hour_width)}:{(minutes % 60).zero_pad(2)}"
-  mistake_in("at {anchor} not {side} {word} ramp to 18 over 1h") == "no mistake"
+  word = clock_text(minutes, hour_width)
+  mistake_in(parse, "at {anchor} not {side} {word} ramp to 18 over 1h") == "no mistake"
 }
 
 test "if a limit is accepted, the same limit written 12 hours off is refused" (
@@ -221,14 +219,14 @@ test "a limit that's on a clock time, repeated or misplaced is refused" {
     ("sunrise notafter 07:00", `expected "ramp", but found "notafter"`),
   )
 
-  expect mistake_in("\nat {anchor} ramp to 18 over 1h") == "2: {message}"
-  expect mistake_in("at sunrise ramp to 18 over 1h not after 07:00")
+  expect mistake_in(parse, "\nat {anchor} ramp to 18 over 1h") == "2: {message}"
+  expect mistake_in(parse, "at sunrise ramp to 18 over 1h not after 07:00")
     == `1: expected the end of the line, but found "not"`
 }
 
 test "a limit's time has to be from 00:00 to 23:59" {
   word = each("24:00", "6:60", "sunrise", "1h", "ramp")
-  expect mistake_in("at sunset not {each("before", "after")} {word} ramp to 18 over 1h")
+  expect mistake_in(parse, "at sunset not {each("before", "after")} {word} ramp to 18 over 1h")
     == "1: expected a time from 00:00 to 23:59, but found \"{word}\""
 }
 
@@ -239,7 +237,7 @@ test "limits that cross are refused, going by the times that they mean" {
     "sunrise - 6h not before 05:00 not after 18:01",
   )
 
-  expect mistake_in("at {anchor} ramp to 18 over 1h")
+  expect mistake_in(parse, "at {anchor} ramp to 18 over 1h")
     .starts_with(`1: "not before" means a later time than "not after". `)
 }
 
@@ -250,7 +248,7 @@ test "a limit that's too far away is reported ahead of limits that cross" {
     ("not before 17:00 not after 19:00", "17:00"),
   )
 
-  expect mistake_in("at sunrise {limits} ramp to 18 over 1h")
+  expect mistake_in(parse, "at sunrise {limits} ramp to 18 over 1h")
     == "1: expected a limit from 00:01 to 11:59 (use the 24-hour clock), but found \"{word}\""
 }
 
@@ -281,19 +279,20 @@ test "a stage with no rule above it covers the earlier days too" {
 
 test "a stage's date has to exist, and to stand alone" {
   word = each("2027-02-29", "2027-13-01", "2027-3-1", "01-03-2027", "2027-03-01T00:00", "March")
-  expect mistake_in("{any_rule}\nfrom {word}\n{any_rule}")
+  expect mistake_in(parse, "{any_rule}\nfrom {word}\n{any_rule}")
     == "2: expected a date such as 2027-03-01, but found \"{word}\""
-  expect mistake_in("from\n{any_rule}")
+  expect mistake_in(parse, "from\n{any_rule}")
     == "1: expected a date such as 2027-03-01, but found nothing"
-  expect mistake_in("from 2027-03-01 {any_rule}")
+  expect mistake_in(parse, "from 2027-03-01 {any_rule}")
     == `1: expected the end of the line, but found "at"`
-  expect mistake_in("from 2028-02-29  # leap day\n{any_rule}") == "no mistake"
+  expect mistake_in(parse, "from 2028-02-29  # leap day\n{any_rule}") == "no mistake"
 }
 
 test "a stage's date has to be later than the one before" {
   date = each("2027-03-01", "2027-02-28", "2026-12-31")
   expect mistake_in(
-    "from 2027-01-01\n{any_rule}\nfrom 2027-03-01\n{any_rule}\nfrom {date}\n{any_rule}"
+    parse,
+    "from 2027-01-01\n{any_rule}\nfrom 2027-03-01\n{any_rule}\nfrom {date}\n{any_rule}",
   ) == "5: expected a date after 2027-03-01, but found \"{date}\""
 }
 
@@ -301,14 +300,15 @@ test "a stage with no rules is refused on its own line, ahead of the next stage'
   above = each("", any_rule)
   within = each("", "# later", "timezone UTC")
   below = each("", "from 2027-04-01\n{any_rule}", "from April\n{any_rule}")
-  expect mistake_in("{above}\nfrom 2027-03-01\n{within}\n{below}") == "2: this stage has no rules"
+  expect mistake_in(parse, "{above}\nfrom 2027-03-01\n{within}\n{below}")
+    == "2: this stage has no rules"
 }
 
 test "a misspelled rule is reported, and not the stage that it leaves empty" {
-  expect mistake_in("from 2027-03-01\nAt 06:00 ramp to 18 over 1h").starts_with("2: ")
+  expect mistake_in(parse, "from 2027-03-01\nAt 06:00 ramp to 18 over 1h").starts_with("2: ")
 }
 
 test "each stage can't have its own time zone" {
-  expect mistake_in("timezone UTC\n{any_rule}\nfrom 2027-03-01\ntimezone UTC\n{any_rule}")
+  expect mistake_in(parse, "timezone UTC\n{any_rule}\nfrom 2027-03-01\ntimezone UTC\n{any_rule}")
     == "4: the timezone was already given"
 }

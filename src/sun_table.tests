@@ -1,11 +1,8 @@
 import csv
+import ./helpers { mistake_in }
+import ./notation { clock_text }
 
 const headings = "date,sunrise,sunset\n"
-
-fn mistake_in(text: Str) -> Text {
-  _ = parse(text) catch mistake { return "{mistake.line else 0}: {mistake.message}" }
-  "no mistake"
-}
 
 test "a table has a row for each day, leap days included" {
   sun = parse("{headings}2028-02-28,07:29,18:17\n2028-02-29,7:27,18:19\n\n2028-03-01,07:25,18:21")
@@ -34,58 +31,59 @@ test "a day may have no sunrise or no sunset" {
 
 test "a day that's missing, repeated or out of order is refused" {
   date = each("2027-03-04", "2027-03-02", "2027-03-01")
-  expect mistake_in("{headings}2027-03-02,06:00,18:00\n{date},06:00,18:00")
+  expect mistake_in(parse, "{headings}2027-03-02,06:00,18:00\n{date},06:00,18:00")
     == "3: expected the day after 2027-03-02, but found \"{date}\""
 }
 
 test "a bad cell is refused" {
-  expect mistake_in("{headings}2027-02-29,06:00,18:00")
+  expect mistake_in(parse, "{headings}2027-02-29,06:00,18:00")
     == `2: expected a date such as 2027-03-01, but found "2027-02-29"`
-  expect mistake_in("{headings}2027-03-01,24:00,25:00")
+  expect mistake_in(parse, "{headings}2027-03-01,24:00,25:00")
     == `2: expected a sunrise from 00:00 to 23:59, or none, but found "24:00"`
-  expect mistake_in("{headings}2027-03-01,06:00,48:00")
+  expect mistake_in(parse, "{headings}2027-03-01,06:00,48:00")
     == `2: expected a sunset from 10:00 to 47:59, or none, but found "48:00"`
-  expect mistake_in("{headings}2027-03-01,06:00,")
+  expect mistake_in(parse, "{headings}2027-03-01,06:00,")
     == "2: expected a sunset from 10:00 to 47:59, or none, but found nothing"
 }
 
 test "a sunset has to be after its sunrise" {
   sunset = each("11:00", "10:30", "10:00")
-  expect mistake_in("{headings}2027-03-01,11:00,{sunset}")
+  expect mistake_in(parse, "{headings}2027-03-01,11:00,{sunset}")
     == "2: expected a sunset after sunrise (write 18:30 for 6:30 pm, and 24:10 for ten past "
       + "midnight), but found \"{sunset}\""
 }
 
 test "a winter table on the 12-hour clock gets the same advice as a summer one" {
   sunset = each("07:00", "6:30", "00:10")
-  expect mistake_in("{headings}2027-03-01,07:00,{sunset}")
+  expect mistake_in(parse, "{headings}2027-03-01,07:00,{sunset}")
     == "2: expected a sunset at 10:00 or later (use the 24-hour clock, and 24:03 for a sunset "
       + "after midnight), but found \"{sunset}\""
 }
 
 test "a table needs its headings, a day and whole rows" {
-  expect mistake_in(each("", "2027-03-01,06:00,18:00"))
+  expect mistake_in(parse, each("", "2027-03-01,06:00,18:00"))
     == `0: the table's first row has no "date" heading`
-  expect mistake_in("date,sunrise\n") == `0: the table's first row has no "sunset" heading`
-  expect mistake_in(headings) == "0: the table has no days"
-  expect mistake_in("{headings}2027-03-01,06:00")
+  expect mistake_in(parse, "date,sunrise\n") == `0: the table's first row has no "sunset" heading`
+  expect mistake_in(parse, headings) == "0: the table has no days"
+  expect mistake_in(parse, "{headings}2027-03-01,06:00")
     == "2: a row has a different number of cells than the header"
 }
 
 test "every sunrise and sunset is read as its minute" {
   for sunset in 600..2880 {
     sunrise = (sunset - 600) % 1440
-    times = [sunrise, sunset].map(at => "{(at / 60).zero_pad(2)}:{(at % 60).zero_pad(2)}")
+    times = [sunrise, sunset].map(at => clock_text(at))
     expect parse("{headings}2027-03-01,{times.join(",")}\n2027-03-02,none,none").days
       == [SunDay { sunrise, sunset }, SunDay { sunrise: none, sunset: none }]
   }
 }
 
 test "a table that could be read in two ways is refused" {
-  expect mistake_in("date,sunrise,sunset,Sunrise\n2027-03-01,06:00,18:00,07:00")
+  expect mistake_in(parse, "date,sunrise,sunset,Sunrise\n2027-03-01,06:00,18:00,07:00")
     == "1: two columns have the same name"
   expect mistake_in(
-    "date,sunrise,sunset,note\n2027-03-01,06:00,18:00,\"wet\n2027-03-02,06:00,18:00,"
+    parse,
+    "date,sunrise,sunset,note\n2027-03-01,06:00,18:00,\"wet\n2027-03-02,06:00,18:00,",
   ) == "2: a quote isn't closed on this line"
 }
 
@@ -151,23 +149,23 @@ test "no other column changes how a table is read" (others: OtherColumns, is_pad
 }
 
 test "a row with a cell too many is refused" {
-  expect mistake_in("{headings}2027-03-01,06:00,18:00\n2027-03-02,04:00,06:00,18:00")
+  expect mistake_in(parse, "{headings}2027-03-01,06:00,18:00\n2027-03-02,04:00,06:00,18:00")
     == "3: a row has a different number of cells than the header"
 }
 
 test "a missing heading is named, with any separator" {
   text = "\"Datum\",\"Aufgang\",\"Untergang\"\n2027-03-01,06:00,18:00"
-  expect mistake_in(text.replace(",", each(",", ";", "\t", "|")))
+  expect mistake_in(parse, text.replace(",", each(",", ";", "\t", "|")))
     == `0: the table's first row has no "date" heading`
 }
 
 test "a sunset is refused before 10:00 and read from then on, however its row is written" {
   (sunrise, width) = (each("none", "0:00", "5:30", "09:59"), each(1, 2))
   for minutes in 0..2880 {
-    sunset = "{(minutes / 60).zero_pad(width)}:{(minutes % 60).zero_pad(2)}"
+    sunset = clock_text(minutes, width)
     text = "{headings}2027-06-01,{sunrise},{sunset}\n2027-06-02,none,none"
     if minutes < 600 {
-      expect mistake_in(text).starts_with("2: expected a sunset at 10:00 or later")
+      expect mistake_in(parse, text).starts_with("2: expected a sunset at 10:00 or later")
     } else {
       expect parse(text).days[0].sunset == minutes
     }
@@ -202,7 +200,7 @@ test "each line gives a day, or the first that leaves a quote open is refused" (
   text = lines.join(ending) + if has_last_ending { ending } else { "" }
   if notes.find_where(note => note.is_left_open) is some(index) {
     line = 1 + index * ending.count("\n")
-    expect mistake_in(text) == "{line}: a quote isn't closed on this line"
+    expect mistake_in(parse, text) == "{line}: a quote isn't closed on this line"
   } else {
     expect parse(text).days.size == 3
   }
@@ -212,14 +210,14 @@ test "each line gives a day, or the first that leaves a quote open is refused" (
 test "a table whose headings are split by both tabs and commas may be read by its tabs" {
   text = "note,\tdate\t,\tsunrise\t,\tsunset\t\nwet,\t2027-06-01\t,\t05:30\t,\t20:45\t\n"
   expect parse(text).days == [SunDay { sunrise: 330, sunset: 1245 }]
-  expect mistake_in("{text}\"a,b;c|d\",\t2027-06-02\t,\t05:30\t,\t20:45\t")
+  expect mistake_in(parse, "{text}\"a,b;c|d\",\t2027-06-02\t,\t05:30\t,\t20:45\t")
     == "3: there's text after a cell's closing quote"
 }
 
 test "a table whose headings are split by both tabs and commas may be read by its commas" {
   text = ", , \tdate\t, , \tsunrise\t, , \tsunset\n, \t2027-03-01\t\t06:00\t\t18:00\n"
     + ", \t2027-03-02\t\t05:58\t\tnone\n"
-  expect mistake_in(text) == "2: a row has a different number of cells than the header"
+  expect mistake_in(parse, text) == "2: a row has a different number of cells than the header"
 }
 
 test "a byte-order mark is only allowed on the first line" {
@@ -248,16 +246,16 @@ test "a table is refused at its first sunset that's after the next sunrise, and 
   }
 
   if wrong_lines.first() is some(line) {
-    expect mistake_in(text).starts_with("{line}: expected a sunset no later than ")
+    expect mistake_in(parse, text).starts_with("{line}: expected a sunset no later than ")
   } else {
     expect parse(text).days.size == rows.size
   }
 }
 
 test "the message for a sunset after the next sunrise gives both times" {
-  expect mistake_in("{headings}2027-02-27,07:32,38:14\n2027-02-28,07:30,18:16")
+  expect mistake_in(parse, "{headings}2027-02-27,07:32,38:14\n2027-02-28,07:30,18:16")
     == `2: expected a sunset no later than the next row's sunrise at 07:30, but found "38:14"`
-  expect mistake_in("{headings}2027-02-27,07:32,18:14\n2027-02-28,07:30,31:31\n\n\n")
+  expect mistake_in(parse, "{headings}2027-02-27,07:32,18:14\n2027-02-28,07:30,31:31\n\n\n")
     == "3: expected a sunset no later than a day after this last row's sunrise at 07:30, "
       + `but found "31:31"`
 }
@@ -274,6 +272,6 @@ test "a mistake in the next row comes ahead of a late sunset, but not one furthe
     `2027-02-28,07:30,"18:16`,
   )
 
-  expect mistake_in("{late}{next}").starts_with("3: ")
-  expect mistake_in("{late}2027-02-28,07:30,18:16\n{next}").starts_with("2: ")
+  expect mistake_in(parse, "{late}{next}").starts_with("3: ")
+  expect mistake_in(parse, "{late}2027-02-28,07:30,18:16\n{next}").starts_with("2: ")
 }
