@@ -1,5 +1,5 @@
 import server/scenarios
-import ./helpers { outcome_of, refusal_in, starts_and_stops }
+import ./helpers { outcome_of, refusal_in, rows_in, starts_and_stops }
 
 test "a rule starts at a limit only when it would be outside it" with scenarios {
   rules: [Str; 3] = [
@@ -114,6 +114,25 @@ test "a limit in a repeated hour falls in its first pass" with scenarios {
 
   expect starts_and_stops(outcome_of(rules, ["2027-10-31,07:10,17:15"]))[0]
     == "2027-10-31 {start},15.00"
+}
+
+test "a limited rule takes over a ramp in the second pass of a repeated hour" with scenarios {
+  rules: [Str; 4] = [
+    "timezone Europe/Amsterdam",
+    "at 01:30 ramp to 18 over 2h",
+    "at sunrise - 5h not before 02:30 ramp to 21 over 1h",
+    "at sunset ramp to 14 over 1h",
+  ]
+
+  outcome = outcome_of(rules, ["2027-10-31,07:10,17:15"])
+  expect rows_in(outcome)[190..=191].join(" ")
+    == "2027-10-31 02:10+01:00,17.33 2027-10-31 02:11+01:00,17.39"
+  expect starts_and_stops(outcome) == [
+    "2027-10-31 01:30+02:00,14.00",
+    "2027-10-31 03:10+01:00,21.00",
+    "2027-10-31 17:15+01:00,21.00",
+    "2027-10-31 18:15+01:00,14.00",
+  ]
 }
 
 test "beyond the table, a limit keeps to the clock as it changes" with scenarios {

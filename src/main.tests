@@ -1,6 +1,6 @@
 // These tests run the real main on a simulated machine.
 import server/scenarios { CommandResult, run_command, start_command, write_file }
-import ./helpers { outcome_of, outcome_of_files, refusal_in, rows_in, with_files }
+import ./helpers { outcome_of, outcome_of_files, refusal_in, rows_in, starts_and_stops, with_files }
 import ./notation { clock_text, degrees_text }
 
 const tomatoes: [u8] = embed "../examples/tomatoes.schedule"
@@ -32,6 +32,30 @@ test "the example of a step does what the README says" with scenarios {
   expect rows.all(row => row.ends_with(".00") or row.ends_with(".50"))
 }
 
+test "two anchors swap order, in a table that a spreadsheet exported" with scenarios {
+  rules = "at sunrise - 1h ramp to 18 over 0m\nat 06:00 ramp to 22 over 40m\n"
+    + "at sunset ramp to 16 over 1h\n"
+  sun = "\u{feff}Sunset;Note;Date;SUNRISE\r\n18:00;wet, windy;2027-03-01;07:10\r\n"
+    + "18:02;wet, windy;2027-03-02;07:00\r\n18:04;wet, windy;2027-03-03;06:50\r\n"
+
+  expect starts_and_stops(outcome_of_files(rules, sun)) == [
+    "2027-03-01 06:00,16.00",
+    "2027-03-01 06:10,18.00",
+    "2027-03-01 18:00,18.00",
+    "2027-03-01 19:00,16.00",
+    "2027-03-02 06:00,16.00",
+    "2027-03-02 06:40,22.00",
+    "2027-03-02 18:02,22.00",
+    "2027-03-02 19:02,16.00",
+    "2027-03-03 05:49,16.00",
+    "2027-03-03 05:50,18.00",
+    "2027-03-03 06:00,18.00",
+    "2027-03-03 06:40,22.00",
+    "2027-03-03 18:04,22.00",
+    "2027-03-03 19:04,16.00",
+  ]
+}
+
 test "a mistake is reported with its file and line, and no setpoints" with scenarios {
   with_files(tomatoes, three_days, () => {
     write_file("typo", "# Night\nat sunset ramp too 16 over 1h\n")
@@ -48,7 +72,8 @@ test "a mistake is reported with its file and line, and no setpoints" with scena
 
 test "no setpoint is made up for a table that begins with no rule in force" with scenarios {
   days: [Str; 2] = ["2027-01-14,none,none", "2027-01-15,11:35,12:15"]
-  expect refusal_in(outcome_of(["at sunrise ramp to 20 over 1h"], days))
+  rules: [Str; 2] = ["at sunrise ramp to 20 over 1h", "at sunset ramp to 14 over 1h"]
+  expect refusal_in(outcome_of(rules[..each(1, 2)], days))
     == "rules: no rule starts on 2027-01-14, so there's no setpoint to begin with. "
       + "Add a rule with a clock time, or begin the table earlier"
 }
@@ -137,6 +162,26 @@ test "a sunset after the next sunrise is refused on its own row" with scenarios 
   expect refusal_in(outcome).starts_with("sun:{line}: ")
 }
 
+test "the first row's sunset isn't compared with its own sunrise" with scenarios {
+  rules: [Str; 2] = ["at sunrise ramp to 22 over 1h", "at sunset ramp to 12 over 1h"]
+  outcome = outcome_of(rules, ["2027-05-17,00:30,24:40", "2027-05-18,00:50,24:20"])
+
+  // The sunset that's guessed for the day before, at 00:40, cuts the first day's warming short.
+  expect starts_and_stops(outcome) == [
+    "2027-05-17 00:30,12.00",
+    "2027-05-17 01:40,12.00",
+    "2027-05-18 00:50,12.00",
+    "2027-05-18 01:50,22.00",
+  ]
+}
+
+test "a table that leaves out a leap day is refused" with scenarios {
+  sun = "date,sunrise,sunset\n2028-02-27,07:32,18:14\n2028-02-28,07:30,18:16\n"
+    + "2028-03-01,07:26,18:20\n"
+  expect refusal_in(outcome_of_files(day_and_night, sun))
+    == `sun:4: expected the day after 2028-02-28, but found "2028-03-01"`
+}
+
 // What `day_and_night` prints for one day, given its sunrise and sunset in minutes.
 fn day_and_night_outcome(date: Str, sunrise: Int, sunset: Int) -> CommandResult {
   var stdout = "time,setpoint\n"
@@ -215,4 +260,9 @@ test "a missing file comes first, then the schedule's mistake, then the table's"
     expect refusal_in(outcome_of_files(rules, sun, command), exit_code: 2)
       == `"x": no such file or folder`
   }
+}
+
+test "a missing table is reported ahead of a misspelled rule" with scenarios {
+  outcome = outcome_of(["at noon ramp to 20 over 1h"], [], "rules sun.csv")
+  expect refusal_in(outcome, exit_code: 2) == `"sun.csv": no such file or folder`
 }

@@ -132,6 +132,16 @@ test "targets that aren't whole steps are never passed" with scenarios {
     == ["00:00,20.50", "06:06,21.00", "18:06,20.50"]
 }
 
+test "a day and a night that aren't whole steps are held at the steps within them" with scenarios {
+  rules: [Str; 2] = ["at 06:00 ramp to 21.3 over 1h", "at sunset ramp to 15.2 over 1h"]
+  expect first_row_and_changes("0.5", rules, first_of_march) == [
+    "00:00,15.50", "06:06,16.00", "06:11,16.50", "06:16,17.00", "06:21,17.50", "06:26,18.00",
+    "06:30,18.50", "06:35,19.00", "06:40,19.50", "06:45,20.00", "06:50,20.50", "06:55,21.00",
+    "18:24,20.50", "18:29,20.00", "18:34,19.50", "18:39,19.00", "18:44,18.50", "18:49,18.00",
+    "18:53,17.50", "18:58,17.00", "19:03,16.50", "19:08,16.00", "19:13,15.50",
+  ]
+}
+
 test "the targets of a stage that the run never reaches count too" with scenarios {
   rules: [Str; 3] = [
     "at 06:00 ramp to 21.3 over 1h",
@@ -142,7 +152,8 @@ test "the targets of a stage that the run never reaches count too" with scenario
 }
 
 test "a step with no multiple within the targets gets no setpoints" with scenarios {
-  rules: [Str; 2] = ["at 06:00 ramp to 18.4 over 1h", "at 18:00 ramp to 18.1 over 1h"]
+  evening = "at {each("18:00", "sunset")} ramp to 18.1 over 1h"
+  rules: [Str; 2] = ["at 06:00 ramp to 18.4 over 1h", evening]
   expect refusal_in(outcome_of(rules, first_of_march, "--step 0.5 rules sun"))
     == "rules: no multiple of --step 0.50 lies between the coldest target, 18.10, "
       + "and the hottest, 18.40. Make a target a whole number of steps, or use another step"
