@@ -1,8 +1,13 @@
 // Compares the program's whole output with the slow model's.
 import server/scenarios
 import ./helpers { outcome_of_files, refusal_in, rows_in }
-import ./model { Anchor, Change, Clock, Day, Hundredths, Rule, Stage, expected_rows, next_sunrise }
+import ./model { Anchor, Change, Clock, Day, Rule, Stage, expected_rows }
 import ./model_files { schedule_source, table_source }
+import ./model_inputs {
+  Calendar, ChangeRow, GridDays, GridRules, GridStages, LimitedGridRule, LimitedGridRules,
+  LimitedNearRules, NearDays, NearRules, NearStages, QuarterHours, Step, grid_days,
+  grid_days_as_drawn, limit_near_change, near_days, one_stage, time_near,
+}
 import ./notation { degrees_text }
 
 fn expect_same_as_model(stages: [Stage], days: [Day], clock: Clock, step: Int? = none) {
@@ -19,60 +24,11 @@ fn expect_same_as_model(stages: [Stage], days: [Day], clock: Clock, step: Int? =
   for index, row in rows { expect row == expected[index] }
 }
 
-fn one_stage(rules: [Rule]) -> List<Stage> { [Stage { from: none, rules }] }
-
-// Times are mostly on a coarse grid, so that ties and interruptions are common.
-type Block = Int where 0 <= it <= 7
-type Nudge = Int where 0 <= it <= 1
-data Minutes { blocks: Block, nudge: Nudge }
-
-fn Minutes.count(self) -> Int { @blocks * 180 + @nudge }
-
-data GridRule { anchor: Anchor, time: Minutes, target: Hundredths, ramp: Minutes }
-data GridDay { dawn: Minutes, daylight: Minutes, lacks: Lack? }
-type Lack = sunrise | sunset | both
-type GridRules = List<GridRule> where 1 <= it.size <= 5
-type GridDays = List<GridDay> where 1 <= it.size <= 3
-
-fn GridRule.rule(self) -> Rule {
-  Rule { anchor: @anchor, time: @time.count(), target: @target, ramp: @ramp.count() }
-}
-
-fn day_of(sunrise: Int, sunset: Int, lacks: Lack?) -> Day {
-  Day {
-    sunrise: if lacks is some(:sunrise | :both) { none } else { sunrise },
-    sunset: if lacks is some(:sunset | :both) { none } else { sunset },
-  }
-}
-
-fn GridDay.day(self) -> Day {
-  day_of(@dawn.count(), @dawn.count() + 180 + @daylight.count(), @lacks)
-}
-
-// Brings any sunset that's after the next sunrise back to it, so that few runs are refused.
-fn possible(drawn: [Day]) -> List<Day> {
-  var days = copy drawn
-  for row, edit day in days {
-    sunrise = next_sunrise(drawn, row) else continue
-    day.sunset = day.sunset.map(sunset => min(sunset, sunrise))
-  }
-
-  days
-}
+// Anchors, ties and ramps
 
 test "every minute matches the model" (rules: GridRules, days: GridDays) with scenarios {
   set_time_limit(120s)
-  expect_same_as_model(
-    one_stage(rules.map(rule => rule.rule())),
-    possible(days.map(day => day.day())),
-    :steady,
-  )
-}
-
-test "sunsets at any time match the model" (rules: GridRules, days: GridDays) with scenarios {
-  set_time_limit(120s)
-  clock = each(Clock.steady, Clock.changing(:spring, 1), Clock.changing(:autumn, 1))
-  expect_same_as_model(one_stage(rules.map(rule => rule.rule())), days.map(day => day.day()), clock)
+  expect_same_as_model(one_stage(rules.map(rule => rule.rule())), grid_days(days), :steady)
 }
 
 // Generated schedules seldom tie, or leave every ramp unfinished. Many of these pairs do.
@@ -84,180 +40,37 @@ test "each pair of anchors matches the model" with scenarios {
   expect_same_as_model(one_stage([first, second]), days, :steady)
 }
 
-// These times are within an hour and a half of the time of day at which the clock changes.
-type Step = Int where -6 <= it <= 6
-type Row = Int where -1 <= it <= 3
-data NearRule { anchor: Anchor, step: Step, is_day_away: Bool, target: Hundredths, ramp: Minutes }
-data NearDay { dawn: Step, dusk: Step, lacks: Lack? }
-type NearRules = List<NearRule> where 1 <= it.size <= 5
-type NearDays = List<NearDay> where 1 <= it.size <= 3
+// The sun table
 
-fn Change.near(self, step: Step) -> Int { (@time + 15 * step).floor_mod(1440) }
-
-fn NearRule.rule(self, change: Change) -> Rule {
-  offset = if @is_day_away { 1440 - 15 * @step.abs() } else { 15 * @step.abs() }
-  time = if @anchor is :clock { change.near(@step) } else { offset }
-  Rule { anchor: @anchor, time, target: @target, ramp: @ramp.count() }
-}
-
-fn NearDay.day(self, change: Change) -> Day {
-  (sunrise, dusk) = (change.near(@dawn), change.near(@dusk))
-  day_of(sunrise, if dusk > sunrise and dusk >= 600 { dusk } else { dusk + 1440 }, @lacks)
-}
-
-test "rules near a clock change match the model" (
-  change: Change,
-  row: Row,
-  rules: NearRules,
-  days: NearDays,
-) with scenarios {
+test "sunsets at any time match the model" (rules: GridRules, days: GridDays) with scenarios {
   set_time_limit(120s)
-  expect_same_as_model(
-    one_stage(rules.map(rule => rule.rule(change))),
-    possible(days.map(day => day.day(change))),
-    :changing(change, row),
-  )
+  clock = each(Clock.steady, Clock.changing(:spring, 1), Clock.changing(:autumn, 1))
+  expect_same_as_model(one_stage(rules.map(rule => rule.rule())), grid_days_as_drawn(days), clock)
 }
 
-// Where the clock skips, all but the last two of these are due as it jumps.
-test "each clock change matches the model, wherever it comes in the table" with scenarios {
-  set_time_limit(120s)
-  change = each(Change.all)
-  rules = [
-    Rule { anchor: :clock, time: change.near(1), target: 1000, ramp: 600 },
-    Rule { anchor: :clock, time: change.near(0), target: 2000, ramp: 0 },
-    Rule { anchor: :after_sunrise, time: 0, target: 3000, ramp: 1440 },
-    Rule { anchor: :before_sunset, time: 600, target: 4000, ramp: 45 },
-    Rule { anchor: :before_sunrise, time: 1440, target: 5000, ramp: 1440 },
-  ]
-
-  sunrise = change.near(each(0, 1))
-  days = [0, 1].map(late => Day { sunrise, sunset: max(sunrise + 540, 600) + 120 * late })
-  expect_same_as_model(one_stage(rules), days, :changing(change, each(-1..=2)))
-}
-
-// Gives a sun rule the nearest limits to these that it can have, so that few runs are refused.
-fn Rule.limited(self, one: Int?, other: Int?) -> Rule {
-  @with_limits(one.map(time => @within_reach(time)), other.map(time => @within_reach(time)))
-}
-
-fn Rule.within_reach(self, limit: Int) -> Int {
-  @meaning_of(limit).clamp(@typical_start() - 359, @typical_start() + 359).floor_mod(1440)
-}
-
-// Gives a sun rule these limits, in whichever order is allowed.
-fn Rule.with_limits(self, one: Int?, other: Int?) -> Rule {
-  if @anchor is :clock { return self }
-  if one is some(first) and other is some(second) and @meaning_of(first) > @meaning_of(second) {
-    return Rule { ..self, not_before: other, not_after: one }
-  }
-
-  Rule { ..self, not_before: one, not_after: other }
-}
-
-data LimitedGridRule { base: GridRule, not_before: Minutes?, not_after: Minutes? }
-type LimitedGridRules = List<LimitedGridRule> where 1 <= it.size <= 5
-
-fn LimitedGridRule.rule(self) -> Rule {
-  @base.rule().limited(@not_before?.count(), @not_after?.count())
-}
+// Limits
 
 test "rules with limits match the model" (rules: LimitedGridRules, days: GridDays) with scenarios {
   set_time_limit(120s)
-  expect_same_as_model(
-    one_stage(rules.map(rule => rule.rule())),
-    possible(days.map(day => day.day())),
-    :steady,
-  )
+  expect_same_as_model(one_stage(rules.map(rule => rule.rule())), grid_days(days), :steady)
 }
 
 test "limits at any distance match the model" (drawn: LimitedGridRule, days: GridDays)
     with scenarios {
   set_time_limit(120s)
-  rule = drawn.base.rule().with_limits(drawn.not_before?.count(), drawn.not_after?.count())
+  rule = drawn.rule_as_drawn()
   noon = Rule { anchor: :clock, time: 720, target: 2000, ramp: 60 }
-  expect_same_as_model(one_stage([rule, noon]), possible(days.map(day => day.day())), :steady)
+  expect_same_as_model(one_stage([rule, noon]), grid_days(days), :steady)
 }
 
-data LimitedNearRule { base: NearRule, not_before: Step?, not_after: Step? }
-type LimitedNearRules = List<LimitedNearRule> where 1 <= it.size <= 5
-
-fn LimitedNearRule.rule(self, change: Change) -> Rule {
-  not_before = @not_before.map(step => change.near(step))
-  @base.rule(change).limited(not_before, @not_after.map(step => change.near(step)))
-}
-
-test "limits near a clock change match the model" (
-  change: Change,
-  row: Row,
-  rules: LimitedNearRules,
-  days: NearDays,
-) with scenarios {
-  set_time_limit(120s)
-  expect_same_as_model(
-    one_stage(rules.map(rule => rule.rule(change))),
-    possible(days.map(day => day.day(change))),
-    :changing(change, row),
-  )
-}
-
-// Generated limits seldom tie at a jump. Here the limits and the sunrise fall on each side of a
-// clock rule that's half an hour into the change.
-test "each limit's tie at a clock change matches the model" with scenarios {
-  set_time_limit(120s)
-  change = each(Change.spring, Change.autumn)
-  (not_before, not_after): (Step?, Step?) = each((1, none), (none, -3), (-1, 1), (1, 3), (2, 2))
-  sun = Rule {
-    anchor: each(:after_sunrise, :before_sunrise),
-    time: each(0, 60),
-    target: 1000,
-    ramp: 600,
-  }.limited(not_before.map(step => change.near(step)), not_after.map(step => change.near(step)))
-
-  clock = Rule { anchor: :clock, time: 150, target: 2000, ramp: 600 }
-  day = Day { sunrise: each(none, 100, 140, 180, 240), sunset: 1080 }
-  expect_same_as_model(one_stage([sun, clock]), [day], :changing(change, 0))
-}
-
-// Stages last a day or two, and begin in the run-in, in the table or just after it.
-type StageDays = Int where 1 <= it <= 2
-type FirstRow = Int where -3 <= it <= 1
-data Calendar { first: FirstRow, has_first_from: Bool, lengths: [StageDays; 4] }
-
-fn Calendar.stages(self, rules: [List<Rule>]) -> List<Stage> {
-  var stages = List<Stage>(), row: Int = @first
-  for number, own in rules {
-    stages.push(Stage { from: if number > 0 or @has_first_from { row } else { none }, rules: own })
-    row += @lengths[number]
-  }
-
-  stages
-}
-
-type GridStages = List<LimitedGridRules> where 1 <= it.size <= 4
-type NearStages = List<LimitedNearRules> where 1 <= it.size <= 4
+// Stages
 
 test "stages match the model" (dates: Calendar, stages: GridStages, days: GridDays) with scenarios {
   set_time_limit(120s)
   expect_same_as_model(
     dates.stages(stages.map(rules => rules.map(rule => rule.rule()))),
-    possible(days.map(day => day.day())),
+    grid_days(days),
     :steady,
-  )
-}
-
-test "stages near a clock change match the model" (
-  change: Change,
-  row: Row,
-  dates: Calendar,
-  stages: NearStages,
-  days: NearDays,
-) with scenarios {
-  set_time_limit(120s)
-  expect_same_as_model(
-    dates.stages(stages.map(rules => rules.map(rule => rule.rule(change)))),
-    possible(days.map(day => day.day(change))),
-    :changing(change, row),
   )
 }
 
@@ -281,10 +94,10 @@ test "a stage that begins on any day around the table matches the model" with sc
   expect_same_as_model(stages, [Day { sunrise: 360, sunset: 1080 }; 2], :steady)
 }
 
-type StepSize = Int where 1 <= it <= 1000
+// Steps
 
 test "setpoints in steps match the model" (
-  step: StepSize,
+  step: Step,
   dates: Calendar,
   stages: GridStages,
   days: GridDays,
@@ -292,7 +105,7 @@ test "setpoints in steps match the model" (
   set_time_limit(120s)
   expect_same_as_model(
     dates.stages(stages.map(rules => rules.map(rule => rule.rule()))),
-    possible(days.map(day => day.day())),
+    grid_days(days),
     :steady,
     step,
   )
@@ -312,5 +125,87 @@ test "each step matches the model, between targets that are close together" with
     [Day { sunrise: 360, sunset: 1080 }],
     :changing(:autumn, 0),
     each(1, 2, 7, 30, 50, 1000),
+  )
+}
+
+// Daylight saving
+
+test "rules near a clock change match the model" (
+  change: Change,
+  row: ChangeRow,
+  rules: NearRules,
+  days: NearDays,
+) with scenarios {
+  set_time_limit(120s)
+  expect_same_as_model(
+    one_stage(rules.map(rule => rule.rule(change))),
+    near_days(days, change),
+    :changing(change, row),
+  )
+}
+
+// Where the clock skips, all but the last two of these are due as it jumps.
+test "each clock change matches the model, wherever it comes in the table" with scenarios {
+  set_time_limit(120s)
+  change = each(Change.all)
+  rules = [
+    Rule { anchor: :clock, time: time_near(change, 1), target: 1000, ramp: 600 },
+    Rule { anchor: :clock, time: time_near(change, 0), target: 2000, ramp: 0 },
+    Rule { anchor: :after_sunrise, time: 0, target: 3000, ramp: 1440 },
+    Rule { anchor: :before_sunset, time: 600, target: 4000, ramp: 45 },
+    Rule { anchor: :before_sunrise, time: 1440, target: 5000, ramp: 1440 },
+  ]
+
+  sunrise = time_near(change, each(0, 1))
+  days = [0, 1].map(late => Day { sunrise, sunset: max(sunrise + 540, 600) + 120 * late })
+  expect_same_as_model(one_stage(rules), days, :changing(change, each(-1..=2)))
+}
+
+test "limits near a clock change match the model" (
+  change: Change,
+  row: ChangeRow,
+  rules: LimitedNearRules,
+  days: NearDays,
+) with scenarios {
+  set_time_limit(120s)
+  expect_same_as_model(
+    one_stage(rules.map(rule => rule.rule(change))),
+    near_days(days, change),
+    :changing(change, row),
+  )
+}
+
+// Generated limits seldom tie at a jump. Here the limits and the sunrise fall on each side of a
+// clock rule that's half an hour into the change.
+test "each limit's tie at a clock change matches the model" with scenarios {
+  set_time_limit(120s)
+  change = each(Change.spring, Change.autumn)
+  (not_before, not_after): (QuarterHours?, QuarterHours?) =
+    each((1, none), (none, -3), (-1, 1), (1, 3), (2, 2))
+  unlimited = Rule {
+    anchor: each(:after_sunrise, :before_sunrise),
+    time: each(0, 60),
+    target: 1000,
+    ramp: 600,
+  }
+
+  sun = limit_near_change(change, unlimited, not_before, not_after)
+  clock = Rule { anchor: :clock, time: 150, target: 2000, ramp: 600 }
+  day = Day { sunrise: each(none, 100, 140, 180, 240), sunset: 1080 }
+  expect_same_as_model(one_stage([sun, clock]), [day], :changing(change, 0))
+}
+
+test "stages near a clock change match the model" (
+  change: Change,
+  row: ChangeRow,
+  dates: Calendar,
+  stages: NearStages,
+  days: NearDays,
+) with scenarios {
+  set_time_limit(120s)
+  expect_same_as_model(
+    dates.stages(stages.map(rules => rules.map(rule => rule.rule(change)))),
+    near_days(days, change),
+    :changing(change, row),
   )
 }
