@@ -1,6 +1,7 @@
 // The setpoint as a function of time. There are no days here, so midnight is like any other minute.
 import ./firing { Firing, winners }
-import ./ramp { Minute, Ramp, Temperature, keeps_its_pace, pace }
+import ./minutes { Minute }
+import ./ramp { Ramp, Temperature, keeps_its_pace, pace }
 
 // Each ramp is in force from its start until the next one's.
 pub type Curve { pub readonly ramps: List<Ramp> }

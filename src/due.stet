@@ -1,7 +1,7 @@
 // When a rule is due, in the terms of README.md. Only claims use these definitions, and they're
 // kept apart from the code in plan.stet so that one slip can't change both.
 import ./limit { Limit, Limits }
-import ./ramp { Minute }
+import ./minutes { Minute }
 import ./schedule { Rule, Schedule }
 import ./sun_table { SunTable }
 import ./wall_clock { WallClock }

@@ -1,5 +1,6 @@
 // The order in which rules take effect, and the rule for ties.
-import ./ramp { Minute, Span, Temperature }
+import ./minutes { Minute, Span }
+import ./ramp { Temperature }
 
 // One day's start of the rule on `line` of the schedule. `delay` is 0 unless the clock skipped
 // the rule's time, and is then how far past that time it jumped.

@@ -1,5 +1,5 @@
 // How early and how late a rule that's tied to the sun may start.
-import ./ramp { minutes_per_day }
+import ./minutes { minutes_per_day }
 
 // A time on the clock, as minutes after the midnight that begins the rule's day. It may fall on the
 // day before that, or the day after.

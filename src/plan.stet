@@ -5,7 +5,8 @@ import ./due {
   is_usual_start, midnight, starts_on, time_due, usual_time, wins,
 }
 import ./firing { Firing }
-import ./ramp { Minute, Ramp, minutes_per_day }
+import ./minutes { Minute, minutes_per_day }
+import ./ramp { Ramp }
 import ./reading { Mistake }
 import ./schedule { Rule, Schedule }
 import ./sun_table { SunTable }

@@ -1,4 +1,4 @@
-import ./reading { parse_time }
+import ./minutes { parse_time }
 import ./schedule as language
 import ./sun_table
 

@@ -2,8 +2,9 @@
 // These don't mention firings or the curve's ramps, so they check the other claims' wording too.
 import ./curve { never_jumps, set_out_within_targets }
 import ./due { each_is_due_once, falls_in, is_day, is_due, midnight, wins }
+import ./minutes { Minute }
 import ./plan { Plan }
-import ./ramp { Minute, Temperature, pace }
+import ./ramp { Temperature, pace }
 import ./rounding { Rounding, Step }
 import ./schedule { Rule, Schedule, Stage }
 import ./sun_table { SunTable }

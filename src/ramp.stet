@@ -1,18 +1,10 @@
 // One move of the setpoint, in a straight line from one temperature to another.
-
-pub const minutes_per_day = 24 * 60
+import ./minutes { Minute, Span }
 
 // In the grower's own unit. Setpoints are exact hundredths, so the value that one rule hands to the
 // next is the same as the one that's printed.
 pub type Degrees = Decimal(2)
 pub type Temperature = Degrees where -1000 < it < 1000
-
-// A minute on the one timeline that all days share, counted from the start of 1970. The range has
-// room for every date with a four-digit year.
-pub type Minute = Int where -5_000_000_000 <= it <= 5_000_000_000
-
-// The length of a ramp or an offset. Rules repeat daily, so neither is longer than a day.
-pub type Span = Int where 0 <= it <= minutes_per_day
 
 pub data Ramp { start: Minute, from: Temperature, target: Temperature, length: Span }
 

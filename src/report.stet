@@ -1,10 +1,10 @@
 // The output: CSV, with a row for each minute.
 import io
 import time
+import ./minutes { Minute, hours_and_minutes, minutes_per_day, time_of }
 import ./plan { Plan }
-import ./ramp { Minute, minutes_per_day }
 import ./rounding { Rounding }
-import ./wall_clock { WallClock, hours_and_minutes, time_of }
+import ./wall_clock { WallClock }
 
 // The headings, and then one row for each of the plan's minutes, in order.
 pub spec fn report_of(plan: Plan, rounding: Rounding) -> [u8] {

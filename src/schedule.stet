@@ -10,9 +10,10 @@ import scan
 import time
 import unicode
 import ./limit { Limit, Limits }
-import ./ramp { Degrees, Span, Temperature, minutes_per_day }
-import ./reading { Mistake, parse_time, unexpected }
-import ./wall_clock { WallClock, hours_and_minutes }
+import ./minutes { ClockTime, Span, hours_and_minutes, minutes_per_day, parse_time }
+import ./ramp { Degrees, Temperature }
+import ./reading { Mistake, unexpected }
+import ./wall_clock { WallClock }
 
 // A limit's day and range are chosen as if the sun always rose and set at its typical time.
 pub table SunEvent | typical_time: ClockTime {
@@ -20,7 +21,6 @@ pub table SunEvent | typical_time: ClockTime {
   sunset           | 18 * 60
 }
 
-pub type ClockTime = Int where 0 <= it < minutes_per_day
 pub type Offset = Int where -minutes_per_day <= it <= minutes_per_day
 pub type Anchor = clock(ClockTime) | sun(SunEvent, Offset)
 

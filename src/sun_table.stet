@@ -1,9 +1,8 @@
 // The grower's table of sunrises and sunsets: CSV, with a row for each day.
 import csv
 import time
-import ./ramp { minutes_per_day }
-import ./reading { Mistake, parse_time, unexpected }
-import ./wall_clock { hours_and_minutes }
+import ./minutes { hours_and_minutes, minutes_per_day, parse_time }
+import ./reading { Mistake, unexpected }
 
 // Minutes after the midnight that begins the row's date. In a northern summer the sun can set after
 // the next midnight, which the table writes as 24:03.

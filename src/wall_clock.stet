@@ -1,8 +1,8 @@
-// The grower's clock, which may change for daylight saving. Ramps and offsets run on real minutes,
-// so only this module knows that a clock can skip an hour or repeat one.
+// The grower's clock, which may skip an hour or repeat one for daylight saving. Ramps and offsets
+// run on real minutes, and this module converts between those and what the clock shows.
 import tzdata
 import zone
-import ./ramp { Minute }
+import ./minutes { Minute }
 
 // What a clock shows, as minutes after it showed the start of 1970. This is a separate type, so
 // that it can't be mistaken for a real minute.
@@ -87,14 +87,4 @@ pub fn WallClock.passes(self, reading: Reading) -> Minute {
   while @reading_at(minute - 1).minutes >= reading.minutes { minute -= 1 }
 
   minute
-}
-
-pub spec fn time_of(minutes: Int) -> [u8] {
-  zero_padded(minutes / 60, 2) + [':'] + zero_padded(minutes % 60, 2)
-}
-
-pub fn hours_and_minutes(minutes: Size) -> Text {
-  claim result == time_of(minutes)
-
-  "{(minutes / 60).zero_pad(2)}:{(minutes % 60).zero_pad(2)}"
 }
