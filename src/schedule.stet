@@ -9,16 +9,15 @@
 import scan
 import time
 import unicode
-import ./limit { Limit, Limits }
+import ./limit { Limit, Limits, TypicalStart }
 import ./minutes { ClockTime, Span, hours_and_minutes, minutes_per_day, parse_time }
 import ./ramp { Degrees, Temperature }
 import ./reading { Mistake, unexpected }
 import ./wall_clock { WallClock }
 
-// A limit's day and range are chosen as if the sun always rose and set at its typical time.
 pub table SunEvent | typical_time: ClockTime {
-  sunrise          | 6 * 60
-  sunset           | 18 * 60
+  sunrise          | limit.typical_sunrise
+  sunset           | limit.typical_sunset
 }
 
 pub type Offset = Int where -minutes_per_day <= it <= minutes_per_day
@@ -292,15 +291,17 @@ fn Line.limits(edit self, anchor: Anchor) -> Limits {
   Limits { not_before, not_after }
 }
 
-fn Line.limit_near(edit self, typical: Int) -> Limit {
+fn Line.limit_near(edit self, typical: TypicalStart) -> Limit {
   word = @word()
   minutes = parse_clock_time(word) else fail unexpected(@number, "a time from 00:00 to 23:59", word)
   if limit.near(typical, minutes) is some(found) { return found }
 
-  earliest = hours_and_minutes((typical - limit.reach).floor_mod(minutes_per_day))
-  latest = hours_and_minutes((typical + limit.reach).floor_mod(minutes_per_day))
-  fail unexpected(@number, "a limit from {earliest} to {latest} (use the 24-hour clock)", word)
+  (earliest, latest) = limit.range_around(typical)
+  range = "{limit_text(earliest)} to {limit_text(latest)}"
+  fail unexpected(@number, "a limit from {range} (use the 24-hour clock)", word)
 }
+
+fn limit_text(minutes: Limit) -> Text { hours_and_minutes(minutes.floor_mod(minutes_per_day)) }
 
 fn Line.temperature(edit self) -> Temperature {
   word = @word()
