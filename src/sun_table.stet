@@ -1,6 +1,6 @@
 // The grower's table of sunrises and sunsets: CSV, with a row for each day.
-import csv
 import time
+import ./csv_reader { Reader, row_count }
 import ./minutes { hours_and_minutes, minutes_per_day, parse_time }
 import ./reading { Mistake, unexpected }
 
@@ -31,35 +31,12 @@ spec fn sets_by_sunrise(day: SunDay, next: SunDay) -> Bool {
 }
 
 const columns: [Str; 3] = ["date", "sunrise", "sunset"]
-const separators: [csv.Separator; 4] = [',', ';', '\t', '|']
-
-spec fn row_count(lines: [Str]) -> Int { lines.count(line => not line.is_empty()) }
 
 pub fn parse(text: Str) -> SunTable {
   // No line is passed over. There's a day for each one, other than blanks and the headings.
   claim if succeeds { row_count(text.lines()) == 1 + result.days.size }
 
-  read_rows(text) catch csv.ParseError(error) {
-    place = if error.kind is :unclosed_quote { " on this line" } else { "" }
-    fail Mistake { line: error.line, message: "{error.kind.message()}{place}" }
-  }
-}
-
-fn read_rows(text: Str) -> SunTable {
-  claim if succeeds { row_count(text.lines()) == 1 + result.days.size }
-
-  var reader = Reader.new(text, separator_of(text))
-  for column in columns {
-    copies = reader.headings.count(heading => heading == column)
-    if copies == 0 {
-      fail Mistake { line: none, message: "the table's first row has no \"{column}\" heading" }
-    }
-
-    if copies > 1 {
-      fail csv.ParseError { line: reader.line, kind: :duplicate_column }
-    }
-  }
-
+  var reader = Reader.new(text, columns)
   if not reader.next() {
     fail Mistake { line: none, message: "the table has no days" }
   }
@@ -70,11 +47,7 @@ fn read_rows(text: Str) -> SunTable {
   while reader.next() {
     invariant reader.lines == text.lines() and reader.rows_read() == 1 + days.size
 
-    date = read_date(reader)
-    if time.days_between(previous, date) != 1 {
-      fail unexpected(reader.line, "the day after {previous}", "{date}")
-    }
-
+    date = read_date_after(reader, previous)
     day = read_day(reader)
     check_night(previous_line, days[days.size - 1], day, "the next row's sunrise")
     days.push(day)
@@ -94,88 +67,19 @@ fn check_night(line: Size, day: SunDay, next: SunDay, sunrise_name: Str) {
   }
 }
 
-// Returns the separator that gives the most of our headings, whatever the other columns hold. If
-// none gives any, the likeliest one gets the grower the right message.
-fn separator_of(text: Str) -> csv.Separator {
-  likeliest = csv.guess_separator(text)
-  separators.max_by(separator => (headings_found(text, separator), separator == likeliest))
-    else panic("the list isn't empty")
-}
-
-fn headings_found(text: Str, separator: csv.Separator) -> Int {
-  reader = Reader.new(text, separator) catch error {
-    // With the wrong separator, a quoted heading isn't valid CSV. But none can close an open quote.
-    if error.kind is :unclosed_quote { fail error }
-    return 0
-  }
-
-  columns.count(column => reader.headings.any(heading => heading == column))
-}
-
-// Finds cells by their headings. Unlike `csv.named_reader`, it lets a heading be repeated, and
-// reads each line by itself, so that a quote can't take in the rows below it.
-// `line` is the number of the last line that was read, and `row` has its cells.
-type Reader {
-  lines: List<Str>,
-  separator: csv.Separator,
-  headings: List<Text> = [],
-  line: Size = 0,
-  row: List<Text> = [],
-} where line <= lines.size
-
-spec fn Reader.rows_read(self) -> Int { row_count(@lines[..@line]) }
-
-fn Reader.new(text: Str, separator: csv.Separator) -> Reader {
-  var reader = Reader { lines: text.lines(), separator }
-  if reader.next_line() {
-    reader.headings = reader.row.map(name => name.trim().lower_ascii())
-  }
-
-  reader
-}
-
-fn Reader.next(edit self) -> Bool {
-  if not @next_line() { return false }
-  if @row.size != @headings.size { fail csv.ParseError { line: @line, kind: :wrong_cell_count } }
-
-  true
-}
-
-// Reads the next line that isn't empty. Returns false if there's none.
-fn Reader.next_line(edit self) -> Bool {
-  claim if succeeds {
-    @rows_read() == (old self).rows_read() + if result { 1 } else { 0 }
-  }
-
-  claim if succeeds and not result { @line == @lines.size }
-
-  while @line < @lines.size {
-    source = @lines[@line]
-    @line += 1
-    if source.is_empty() { continue }
-
-    // `csv.reader` would allow a byte-order mark on every line.
-    var cells = csv.reader_with_blank_lines(source, @separator)
-    _ = cells.next() catch error { fail csv.ParseError { ..error, line: @line } }
-    @row = cells.row
-    return true
-  }
-
-  false
-}
-
-fn Reader.cell(self, column: Str) -> Text {
-  index = @headings.find_where(heading => heading == column) else panic("the headings were checked")
-  @row[index].trim()
-}
-
 fn read_date(reader: Reader) -> time.Date {
   text = reader.cell("date")
   time.Date.parse(text) else fail unexpected(reader.line, "a date such as 2027-03-01", text)
 }
 
+fn read_date_after(reader: Reader, previous: time.Date) -> time.Date {
+  date = read_date(reader)
+  if time.days_between(previous, date) == 1 { return date }
+  fail unexpected(reader.line, "the day after {previous}", "{date}")
+}
+
 fn read_day(reader: Reader) -> SunDay {
-  sunrise = read_time(reader, "sunrise", minutes_per_day, "00:00 to 23:59")
+  sunrise = read_time(reader, "sunrise", 0, minutes_per_day - 1)
   sunset = read_sunset(reader)
 
   // We don't guess, since this could as well be swapped columns or a 12-hour clock.
@@ -188,17 +92,20 @@ fn read_day(reader: Reader) -> SunDay {
 }
 
 fn read_sunset(reader: Reader) -> Sunset? {
-  minutes = try read_time(reader, "sunset", 2 * minutes_per_day, "10:00 to 47:59")
-  if minutes >= earliest_sunset { return minutes }
-  advice = "use the 24-hour clock, and 24:03 for a sunset after midnight"
-  fail unexpected(reader.line, "a sunset at 10:00 or later ({advice})", reader.cell("sunset"))
+  text = reader.cell("sunset")
+  if parse_time(text) is some(minutes) and minutes < earliest_sunset {
+    wanted = "a sunset at {hours_and_minutes(earliest_sunset)} or later"
+    advice = "use the 24-hour clock, and 24:03 for a sunset after midnight"
+    fail unexpected(reader.line, "{wanted} ({advice})", text)
+  }
+
+  read_time(reader, "sunset", earliest_sunset, 2 * minutes_per_day - 1)
 }
 
-fn read_time(reader: Reader, column: Str, end: Int, range: Str) -> SunTime? {
-  require end <= 2 * minutes_per_day
-
+fn read_time(reader: Reader, column: Str, earliest: SunTime, latest: SunTime) -> SunTime? {
   text = reader.cell(column)
   if text == "none" { return none }
-  if parse_time(text) is some(minutes) and minutes < end { return minutes }
+  if parse_time(text) is some(minutes) and earliest <= minutes <= latest { return minutes }
+  range = "{hours_and_minutes(earliest)} to {hours_and_minutes(latest)}"
   fail unexpected(reader.line, "a {column} from {range}, or none", text)
 }
