@@ -14,7 +14,7 @@ pub type Curve { pub readonly ramps: List<Ramp> }
   claim if @ramps.size > 0 { @ramps[0].from == @ramps[0].target }
 
 spec fn is_made_from(ramp: Ramp, firing: Firing) -> Bool {
-  ramp.start == firing.minute and ramp.target == firing.target and ramp.length == firing.ramp
+  ramp.start == firing.start.minute and ramp.target == firing.target and ramp.length == firing.ramp
 }
 
 // The firings may be in any order.
@@ -24,13 +24,9 @@ pub fn Curve.new(firings: [Firing]) -> Curve {
 
   var ramps = List<Ramp>()
   for firing in winners(firings) {
-    from = if ramps.last() is some(previous) {
-      previous.value_at(firing.minute)
-    } else {
-      firing.target
-    }
-
-    ramps.push(Ramp { start: firing.minute, from, target: firing.target, length: firing.ramp })
+    start = firing.start.minute
+    from = if ramps.last() is some(previous) { previous.value_at(start) } else { firing.target }
+    ramps.push(Ramp { start, from, target: firing.target, length: firing.ramp })
   }
 
   Curve { ramps }

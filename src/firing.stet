@@ -2,29 +2,51 @@
 import ./minutes { Minute, Span }
 import ./ramp { Temperature }
 
-// One day's start of the rule on `line` of the schedule. `delay` is 0 unless the clock skipped
-// the rule's time, and is then how far past that time it jumped.
-pub data Firing { minute: Minute, line: Size, target: Temperature, ramp: Span, delay: Size = 0 }
+// When a rule starts. Times that the clock skips share the minute of its jump, and `rank` keeps
+// them in order. It's the rule's time less the one that the clock shows, so it's usually 0. If the
+// clock jumps to 03:00, a rule for 02:10 has a rank of -50, and one for 02:40 has -20.
+pub data Start { minute: Minute, rank: Rank = 0 }
+pub type Rank = Int where it <= 0
+
+// Starts go by their minutes, and then by their ranks.
+pub Start is Ordered
+
+// One day's start of the rule on `line` of the schedule.
+pub data Firing { start: Start, line: Size, target: Temperature, ramp: Span }
 
 // In a tie, the last line wins. But rules that only share a minute because the clock jumped keep
 // the order that they have on other days, so the one with the latest time wins.
 spec fn wins_tie(winner: Firing, other: Firing) -> Bool {
-  winner.delay < other.delay or (winner.delay == other.delay and winner.line >= other.line)
+  winner.start.rank > other.start.rank
+    or (winner.start.rank == other.start.rank and winner.line >= other.line)
 }
 
 // Returns the firings that take effect, earliest first. Of those in the same minute, only one does.
 pub fn winners(firings: [Firing]) -> List<Firing> {
   claim every i in 0..result.size {
-    every j in i + 1..result.size { result[i].minute < result[j].minute }
+    every j in i + 1..result.size { result[i].start.minute < result[j].start.minute }
   }
 
   // None is made up, and one is only left out for another that beats it in a tie.
   claim every winner in result { firings.has(winner) }
   claim every firing in firings {
-    any winner in result { winner.minute == firing.minute and wins_tie(winner, firing) }
+    any winner in result {
+      winner.start.minute == firing.start.minute and wins_tie(winner, firing)
+    }
   }
 
-  var ordered = firings.sorted_by(firing => (firing.minute, firing.delay, -firing.line))
-  ordered.dedup_by(firing => firing.minute)
-  ordered
+  // In this order, the last firing of each minute is the one that wins it.
+  ordered = firings.sorted_by(firing => (firing.start, firing.line))
+  var kept = List<Firing>()
+  for index, firing in ordered {
+    invariant if index == 0 { kept.is_empty() } else { kept.last() == ordered[index - 1] }
+    invariant every i in 0..kept.size {
+      every j in i + 1..kept.size { kept[i].start.minute < kept[j].start.minute }
+    }
+
+    if kept.last()?.start.minute == firing.start.minute { _ = kept.pop() }
+    kept.push(firing)
+  }
+
+  kept
 }

@@ -4,7 +4,7 @@ import ./due {
   anchor_time, begins_too_early, each_is_due_once, has_rule_to_begin_with, is_day, is_due,
   is_usual_start, midnight, starts_on, time_due, usual_time, wins,
 }
-import ./firing { Firing }
+import ./firing { Firing, Start }
 import ./minutes { Minute, minutes_per_day }
 import ./ramp { Ramp }
 import ./reading { Mistake }
@@ -123,12 +123,12 @@ spec fn is_firing_of(
   rule: Rule,
   row: Int,
 ) -> Bool {
-  is_due(schedule, sun, rule, row, firing.minute)
+  Start { minute, rank } = firing.start
+  is_due(schedule, sun, rule, row, minute)
+    and rank == time_due(schedule, sun, rule, row, minute) - schedule.clock.shows(minute)
     and firing.line == rule.line
     and firing.target == rule.target
     and firing.ramp == rule.ramp
-    and firing.delay
-      == schedule.clock.shows(firing.minute) - time_due(schedule, sun, rule, row, firing.minute)
 }
 
 fn firings_of(schedule: Schedule, sun: SunTable) -> List<Firing> {
@@ -175,14 +175,6 @@ fn reading_on(sun: SunTable, row: Int, minutes: Int) -> Reading {
   Reading { minutes: (sun.first.day_number() + row) * minutes_per_day + minutes }
 }
 
-// When a rule starts. `delay` is as in a Firing.
-data Start { minute: Minute, delay: Size }
-
-// Times that the clock skipped share a minute, but keep their order.
-fn Start.is_before(self, other: Start) -> Bool {
-  @minute < other.minute or (@minute == other.minute and @delay > other.delay)
-}
-
 // Returns none if the day doesn't have the sunrise or sunset that the rule is tied to, unless the
 // rule has a limit.
 fn firing_of(schedule: Schedule, sun: SunTable, rule: Rule, row: Int) -> Firing? {
@@ -195,20 +187,23 @@ fn firing_of(schedule: Schedule, sun: SunTable, rule: Rule, row: Int) -> Firing?
   earliest = rule.limits.not_before.map(time => start_at(clock, reading_on(sun, row, time), 0))
   latest = rule.limits.not_after.map(time => start_at(clock, reading_on(sun, row, time), 0))
 
-  var start = usual_start(clock, sun, rule, row) else latest else try earliest
-  if earliest is some(limit) and start.is_before(limit) { start = limit }
-  if latest is some(limit) and limit.is_before(start) { start = limit }
+  var start = usual_start(clock, sun, rule, row) else try start_without_sun(earliest, latest)
+  if earliest is some(limit) and start < limit { start = limit }
+  if latest is some(limit) and start > limit { start = limit }
 
-  Start { minute, delay } = start
-  Firing { minute, line: rule.line, target: rule.target, ramp: rule.ramp, delay }
+  Firing { start, line: rule.line, target: rule.target, ramp: rule.ramp }
 }
+
+// A rule waits for its sunrise or sunset until its `not after` time, so on a day that has none,
+// that's when it starts. Without that limit it would wait forever, so `not before` stands in.
+fn start_without_sun(earliest: Start?, latest: Start?) -> Start? { latest else earliest }
 
 // Returns when the rule would start if it had no limits.
 fn usual_start(clock: WallClock, sun: SunTable, rule: Rule, row: Int) -> Start? {
   claim (result is none) == (anchor_time(rule, sun, row) is none)
   claim if result is some(start) {
     is_usual_start(clock, sun, rule, row, start.minute)
-      and start.delay == clock.shows(start.minute) - usual_time(clock, sun, rule, row, start.minute)
+      and start.rank == usual_time(clock, sun, rule, row, start.minute) - clock.shows(start.minute)
   }
 
   // Beyond the table, the nearest row's sun comes round every 24 real hours, on any clock.
@@ -229,6 +224,6 @@ fn start_at(clock: WallClock, due: Reading, offset: Int) -> Start {
 
   // An offset is in real minutes, so it never lands on a skipped time. It can carry the rule into
   // the day before or after.
-  delay = if offset == 0 { clock.reading_at(reached).minutes - due.minutes } else { 0 }
-  Start { minute: reached + offset, delay }
+  rank = if offset == 0 { due.minutes - clock.reading_at(reached).minutes } else { 0 }
+  Start { minute: reached + offset, rank }
 }
