@@ -68,7 +68,8 @@ test "no other column changes how a table is read" (others: OtherColumns, is_pad
     writer.write_row(row)
   }
 
-  // The owner allows another separator to be taken, but only if it gives all three headings too.
+  // The separator is chosen by the headings alone. So another may be taken, but only if it gives
+  // all three of ours too, since the headings then can't tell the two apart.
   text = writer.take_text()
   columns: [Str; 3] = ["date", "sunrise", "sunset"]
   taken = separator_of(text, columns)
@@ -127,7 +128,8 @@ test "each line gives a day, or the first that leaves a quote open is refused" (
   }
 }
 
-// The owner has settled that the commas aren't tried as well.
+// The separator is chosen once, by the headings. So a row that's wrong by its tabs is a mistake,
+// and the table isn't read again by its commas, which would let one row change how all are read.
 test "a table whose headings are split by both tabs and commas may be read by its tabs" {
   text = "note,\tdate\t,\tsunrise\t,\tsunset\t\nwet,\t2027-06-01\t,\t05:30\t,\t20:45\t\n"
   expect parse(text).days == [SunDay { sunrise: 330, sunset: 1245 }]

@@ -63,24 +63,7 @@ pub proof fn never_jumps(curve: Curve, index: Int, minute: Minute, next: Minute)
   keeps_its_pace(curve.ramps[index], minute, next)
 }
 
-// The setpoint is never colder than the coldest target, or hotter than the hottest.
-pub proof fn stays_within_targets(
-  firings: [Firing],
-  coldest: Temperature,
-  hottest: Temperature,
-  minute: Minute,
-) {
-  require every firing in firings { coldest <= firing.target <= hottest }
-  claim if Curve.new(firings).has_begun(minute) {
-    coldest <= Curve.new(firings).setpoint(minute) <= hottest
-  }
-
-  curve = Curve.new(firings)
-  if curve.ramps.size > 0 {
-    set_out_within_targets(curve, coldest, hottest, curve.ramps.size - 1)
-  }
-}
-
+// If every target is within a range, so is the value that each ramp up to `last` sets out from.
 pub proof fn set_out_within_targets(
   curve: Curve,
   coldest: Temperature,

@@ -25,15 +25,15 @@ pub proof fn is_never_too_hot_or_cold(
   set_out_within_targets(plan.curve, coldest, hottest, plan.curve.ramps.size - 1)
 }
 
-// If every rule is slow enough to go from the coldest target to the hottest at `step` hundredths
-// a minute, the setpoint never moves more than that, whatever the sun and the clock do.
+// If every rule is slow enough to go from the coldest target to the hottest at `top_pace`
+// hundredths a minute, the setpoint never moves more than that, whatever the sun and the clock do.
 pub proof fn is_as_gentle_as_its_rules(
   plan: Plan,
   schedule: Schedule,
   sun: SunTable,
   coldest: Temperature,
   hottest: Temperature,
-  step: Size,
+  top_pace: Size,
   minute: Minute,
   next: Minute,
 ) {
@@ -41,10 +41,10 @@ pub proof fn is_as_gentle_as_its_rules(
   require every rule in schedule.rules {
     coldest <= rule.target <= hottest
       and rule.ramp > 0
-      and hottest.units - coldest.units <= step * rule.ramp
+      and hottest.units - coldest.units <= top_pace * rule.ramp
   }
 
-  claim (plan.curve.setpoint(next).units - plan.curve.setpoint(minute).units).abs() <= step
+  claim (plan.curve.setpoint(next).units - plan.curve.setpoint(minute).units).abs() <= top_pace
 
   set_out_within_targets(plan.curve, coldest, hottest, plan.curve.ramps.size - 1)
   index = plan.curve.ramps.partition_point(ramp => ramp.start <= minute) - 1
