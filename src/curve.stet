@@ -18,9 +18,9 @@ spec fn is_made_from(ramp: Ramp, firing: Firing) -> Bool {
 }
 
 // The firings may be in any order.
-pub fn Curve.new(firings: [Firing]) -> Curve {
-  claim result.ramps.size == winners(firings).size
-  claim every i, ramp in result.ramps { is_made_from(ramp, winners(firings)[i]) }
+pub fn Curve.new(take firings: List<Firing>) -> Curve {
+  claim result.ramps.size == winners(old firings).size
+  claim every i, ramp in result.ramps { is_made_from(ramp, winners(old firings)[i]) }
 
   var ramps = List<Ramp>()
   for firing in winners(firings) {

@@ -22,24 +22,25 @@ spec fn wins_tie(winner: Firing, other: Firing) -> Bool {
 }
 
 // Returns the firings that take effect, earliest first. Of those in the same minute, only one does.
-pub fn winners(firings: [Firing]) -> List<Firing> {
+pub fn winners(take firings: List<Firing>) -> List<Firing> {
   claim every i in 0..result.size {
     every j in i + 1..result.size { result[i].start.minute < result[j].start.minute }
   }
 
   // None is made up, and one is only left out for another that beats it in a tie.
-  claim every winner in result { firings.has(winner) }
-  claim every firing in firings {
+  claim every winner in result { (old firings).has(winner) }
+  claim every firing in old firings {
     any winner in result {
       winner.start.minute == firing.start.minute and wins_tie(winner, firing)
     }
   }
 
   // In this order, the last firing of each minute is the one that wins it.
-  ordered = firings.sorted_by(firing => (firing.start, firing.line))
+  firings.sort_by(firing => (firing.start, firing.line))
   var kept = List<Firing>()
-  for index, firing in ordered {
-    invariant if index == 0 { kept.is_empty() } else { kept.last() == ordered[index - 1] }
+  kept.reserve(firings.size)
+  for index, firing in firings {
+    invariant if index == 0 { kept.is_empty() } else { kept.last() == firings[index - 1] }
     invariant every i in 0..kept.size {
       every j in i + 1..kept.size { kept[i].start.minute < kept[j].start.minute }
     }
