@@ -1,54 +1,68 @@
 # setpoints
 
-Turns a greenhouse temperature schedule, tied to the clock, sunrise and sunset, into a setpoint for
-every minute.
+This program works out what temperature your greenhouse should hold in each minute of the day. You
+give it a schedule, with rules such as "start warming an hour before sunrise", and a table of your
+sunrise and sunset times. It prints the temperature to hold, which is called the setpoint, for every
+minute of every day in the table.
 
-    stet release -o out/setpoints
-    out/setpoints examples/tomatoes.schedule examples/sun.csv
+## A first run
 
-It prints CSV, with a row for each minute of each day in the sun table:
-
-    time,setpoint
-    2027-02-27 00:00,16.25
-    2027-02-27 00:01,16.24
-    ...
-
-It exits with 1 for a mistake in either file, and then says where it is and prints no setpoints. It
-exits with 2 for a wrong command line or a file that can't be read, and with 3 if output was lost.
-
-Both files have to be UTF-8. Bytes that aren't are a mistake on the line of the first one.
-
-## Your controller's steps
-
-If your controller only takes half degrees, say, give that as `--step`:
-
-    out/setpoints --step 0.5 examples/tomatoes.schedule examples/sun.csv
-
-The rows above then become:
-
-    time,setpoint
-    2027-02-27 00:00,16.50
-    2027-02-27 00:01,16.00
-    ...
-
-- The step is a number from `0.01` to `10`, in the schedule's unit, written as a temperature is.
-  Anything else is a wrong command line. Without the option, it's `0.01`, which changes nothing.
-- Each setpoint is printed as the nearest multiple of the step, counting from zero. One that's
-  exactly between two gets the warmer, so with `0.5`, 18.25 is 18.50 and -0.75 is -0.50.
-- The step only changes what's printed. Rules still take over from the value in hundredths.
-- **A step never takes you past your hottest target or your coldest.** If the nearest multiple
-  would, the one on the other side is printed. So with `0.5`, a hottest target of 21.3 is held at
-  21.00, and not 21.50. Every target in the schedule counts, whatever its stage.
-- If no multiple lies from the coldest target to the hottest, as with 18.1 and 18.4 and a step of
-  `0.5`, the program says so, prints no setpoints and exits with 1.
-
-## The schedule
+This schedule is in examples/tomatoes.schedule. Each rule says when to start, what temperature to
+move to, and how long to take over it.
 
     # Tomatoes, in °C
     at sunrise - 1h  ramp to 18.5 over 45m
     at 06:30         ramp to 21   over 30m
     at sunset + 30m  ramp to 17   over 2h
     at 23:00         ramp to 15.5 over 2h
+
+This table of three days is in examples/sun.csv:
+
+    date,sunrise,sunset
+    2027-02-27,07:32,18:14
+    2027-02-28,07:30,18:16
+    2027-03-01,07:28,18:18
+
+From this folder, build the program once, and then run it on the two files:
+
+    stet release -o out/setpoints
+    out/setpoints examples/tomatoes.schedule examples/sun.csv
+
+It prints CSV, with a row for each minute. Here are a few of them:
+
+    time,setpoint
+    2027-02-27 00:00,16.25
+    2027-02-27 00:01,16.24
+    ...
+    2027-02-27 06:30,15.50
+    2027-02-27 06:31,15.68
+    ...
+    2027-02-27 12:00,18.50
+    ...
+    2027-03-01 12:00,21.00
+    ...
+    2027-03-01 23:59,16.26
+
+At the first midnight, the house is still cooling from the evening before, and at 06:30 it starts to
+warm. On 27 February, the sunrise's rule takes over two minutes later, so that day is held at 18.5.
+By 1 March the sun rises earlier and its rule comes first, so the day is held at 21.
+
+If either file has a mistake, the program says where it is, prints no setpoints and exits with 1.
+Both files have to be UTF-8, and bytes that aren't are a mistake on the line of the first one. The
+program exits with 2 for a wrong command line or a file that can't be read, and with 3 if output was
+lost.
+
+## What you can count on
+
+Once the program has read your files, it's proved to start each rule on time, to take over from the
+temperature reached so far, and to stay between your coldest target and your hottest. It's also
+proved to print one row for every minute. That it reads your files as you meant them is mostly only
+tested. [The last section](#whats-proved-and-whats-tested) has the full lists.
+
+If your clock changes for daylight saving, or you have days with no sunrise or sunset, read
+[Daylight saving](#daylight-saving) or [Near the poles](#near-the-poles) before you rely on it.
+
+## The schedule
 
 Each rule is a line, `at ANCHOR ramp to TEMPERATURE over DURATION`, and starts once a day. `#`
 begins a comment. Limits and stages, below, say when a rule applies.
@@ -60,23 +74,33 @@ begins a comment. Limits and stages, below, say when a rule applies.
 | Duration | `45m`, `2h` or `1h30m`, up to `24h` |
 
 - **Order.** Rules start in the order in which their anchors fall, and an offset can carry one past
-  midnight, either way. Above, `sunrise - 1h` comes after `06:30` on 27 February, so that day is
-  held at 18.5. By 1 March it comes before, and the day is held at 21. A limit can fix the order.
+  midnight, either way. So two rules can swap places as the days lengthen, as in the example above.
+  A limit can fix their order.
 - **Ramps.** At its anchor, a rule takes over from the value reached so far, even in the middle of
   another ramp. It moves in a straight line, reaches its target after its whole duration, and holds
   it. Setpoints are rounded to the nearest hundredth, or to the warmer of two that are as near.
   `over 0m` asks for a jump.
 - **Ties.** When rules start in the same minute, the one written last wins. The others do nothing.
-- **The table's ends.** The days before the table are taken to be like its first, and those after it
-  like its last. The schedule starts a week early, at the target of its earliest rule, so the first
-  midnight carries on from the evening before. That evening is a guess, so two runs may not meet
-  smoothly. To join them, give each table a few real days more at both ends, and drop those rows.
-  To change the rules on a date, use stages in one run. The guess isn't checked: the first row's
-  sunset isn't compared with its own sunrise, unless it's also the last row. So a table that begins
-  with `00:30,24:40` and `00:50,24:20` is accepted. Its guessed sunset, at 00:40, follows the first
-  sunrise, and that day is held at the night's target.
 
-### One schedule for the whole year
+## The sun table
+
+The table is CSV, with a row for each day, in order and with no gaps. The `date`, `sunrise` and
+`sunset` columns are found by their headings, and others are ignored. Semicolons or tabs may stand
+for the commas.
+
+Each row is one line, and so are the headings. A quoted cell may hold separators and doubled quotes.
+One that isn't closed on its line, such as a ditto mark (`"`), is a mistake in any column.
+
+Times are on the 24-hour clock, and a sunset earlier than `10:00`, such as `8:45`, is a mistake. A
+12-hour table whose sunsets are all at 10 pm or later can't be told from a true one.
+
+A sunset can't come after the next day's sunrise. So in the first example, `38:14` for `18:14` is
+refused, but a smaller slip, such as `28:14`, can't be caught.
+
+## One schedule for the whole year
+
+A limit keeps a rule from following the sun too far, and a stage changes the rules on a date.
+examples/year.schedule has both:
 
     # Seedlings
     at 06:00 ramp to 20 over 1h
@@ -100,8 +124,6 @@ February. The first rule of the new stage starts then, and not at 06:30, so the 
 - **Use the 24-hour clock.** A limit that's 6 hours or more from that start is a mistake, and the
   message gives the range. So `sunset` takes 12:01 to 23:59, and `sunset + 3h` takes 15:01 to 02:59.
   A slip that lands within the range can't be caught, such as `13:00` for `18:00`.
-- On a day whose sunrise or sunset is `none`, a rule tied to it starts at its `not after` time, or
-  without one, at its `not before` time. With neither, it doesn't start.
 - It's a mistake to put a limit on a clock time, to repeat or misplace one, or to give a
   `not before` that means a later time than its `not after`. They may be equal.
 
@@ -118,7 +140,44 @@ replace all earlier rules from that date on. Rules above the first `from` are th
   table that begins before its date is a mistake on that line.
 - Each date has to exist and be later than the one before, and each stage needs a rule.
 
-### Daylight saving
+## Your controller's steps
+
+If your controller only takes half degrees, say, give that as `--step`:
+
+    out/setpoints --step 0.5 examples/tomatoes.schedule examples/sun.csv
+
+The first example's output then begins:
+
+    time,setpoint
+    2027-02-27 00:00,16.50
+    2027-02-27 00:01,16.00
+    ...
+
+- The step is a number from `0.01` to `10`, in the schedule's unit, written as a temperature is.
+  Anything else is a wrong command line. Without the option, it's `0.01`, which changes nothing.
+- Each setpoint is printed as the nearest multiple of the step, counting from zero. One that's
+  exactly between two gets the warmer, so with `0.5`, 18.25 is 18.50 and -0.75 is -0.50.
+- The step only changes what's printed. Rules still take over from the value in hundredths.
+- **A step never takes you past your hottest target or your coldest.** If the nearest multiple
+  would, the one on the other side is printed. So with `0.5`, a hottest target of 21.3 is held at
+  21.00, and not 21.50. Every target in the schedule counts, whatever its stage.
+- If no multiple lies from the coldest target to the hottest, as with 18.1 and 18.4 and a step of
+  `0.5`, the program says so, prints no setpoints and exits with 1.
+
+## The table's ends
+
+The days before the table are taken to be like its first, and those after it like its last. The
+schedule starts a week early, at the target of its earliest rule, so the first midnight carries on
+from the evening before.
+
+That evening is a guess, so two runs may not meet smoothly. To join them, give each table a few real
+days more at both ends, and drop those rows. To change the rules on a date, use stages in one run.
+
+The guess isn't checked, since the first row's sunset isn't compared with its own sunrise, unless
+it's also the last row. So a table that begins with `00:30,24:40` and `00:50,24:20` is accepted. Its
+guessed sunset, at 00:40, follows the first sunrise, and that day is held at the night's target.
+
+## Daylight saving
 
 If your clock changes, add a line such as `timezone Europe/Amsterdam`, and give the table in local
 time. It's given once, on any line, and covers every stage. Without one, every day has 1,440
@@ -138,36 +197,21 @@ no daylight saving, and `Etc/GMT+1` is an hour behind UTC.
 
 The dates of clock changes are built in, so a change in the law needs a newer build.
 
-## The sun table
-
-    date,sunrise,sunset
-    2027-02-27,07:32,18:14
-    2027-02-28,07:30,18:16
-    2027-03-01,07:28,18:18
-
-It's CSV, with a row for each day, in order and with no gaps. Columns are found by their headings,
-and others are ignored. Semicolons or tabs may stand for the commas.
-
-Each row is one line, and so are the headings. A quoted cell may hold separators and doubled quotes.
-One that isn't closed on its line, such as a ditto mark (`"`), is a mistake in any column.
-
-Times are on the 24-hour clock, and a sunset earlier than `10:00`, such as `8:45`, is a mistake. A
-12-hour table whose sunsets are all at 10 pm or later can't be told from a true one.
+## Near the poles
 
 Write a sunset after midnight as `24:03`, on the row of the day that it ends. One that's later than
 the next row's sunrise is a mistake on the sunset's line. They're compared as written, in any zone,
 and may be equal, as `24:40` and the next row's `00:40` are. The last row is compared with its own
-sunrise, a day later. If either time is `none`, nothing is compared. So above, `38:14` for `18:14`
-is refused, but a smaller slip, such as `28:14`, can't be caught. Rules at an equal sunset and
+sunrise, a day later. If either time is `none`, nothing is compared. Rules at an equal sunset and
 sunrise are in a tie, so write the sunrise's rule last if it should win.
 
-Write `none` on a day with no sunrise or no sunset, and the rules tied to it won't start that day,
-unless they have a limit. If that leaves no rule in force at the first midnight, the program says so
-and stops.
+Write `none` on a day with no sunrise or no sunset. A rule that's tied to it then starts at its
+`not after` time, or without one, at its `not before` time. With neither, it doesn't start that day.
+If that leaves no rule in force at the first midnight, the program says so and stops.
 
-**Near the poles, give every sun rule a limit,** so that it starts every day. `none` doesn't tell
-polar day from polar night, so a rule starts at the same limit in both. One with both limits starts
-at its `not after` time, even under the midnight sun.
+**Give every sun rule a limit,** so that it starts every day. `none` doesn't tell polar day from
+polar night, so a rule starts at the same limit in both. One with both limits starts at its
+`not after` time, even under the midnight sun.
 
 There's no way to write a sunrise before its own day's midnight, as can happen next to the polar
 day. It can only go on the row before, and only if that row has no sunrise and no earlier sunset.
@@ -245,4 +289,4 @@ These are only tested:
 The tests also compare the whole output with a separate, slow model, on a steady clock and around
 nine kinds of clock change, with and without limits and stages, and with generated steps. They run
 ten years of days through the built program, with and without a zone, with a new stage on every day,
-and with a step.
+and with a step. The model is in src/model.tests, and src/helpers.tests says how to add a test.

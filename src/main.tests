@@ -11,9 +11,12 @@ test "the example prints a row for every minute of its three days" with scenario
   rows = rows_in(outcome_of_files(tomatoes, three_days))
   expect rows.size == 3 * 1440
   expect rows[0] == "2027-02-27 00:00,16.25"
+  expect rows[1] == "2027-02-27 00:01,16.24"
+  expect rows[390] == "2027-02-27 06:30,15.50" and rows[391] == "2027-02-27 06:31,15.68"
   expect rows[720] == "2027-02-27 12:00,18.50"
   expect rows[1440 + 720] == "2027-02-28 12:00,21.00"
   expect rows[2880 + 390] == "2027-03-01 06:30,15.63"
+  expect rows[2880 + 720] == "2027-03-01 12:00,21.00"
   expect rows[2880 + 1439] == "2027-03-01 23:59,16.26"
 }
 
