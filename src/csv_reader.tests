@@ -50,13 +50,23 @@ data OtherColumn { place: Place, heading: Cell, cell: Cell }
 type OtherColumns = List<OtherColumn> where it.size <= 6
 
 test "no other column changes how a table is read" (others: OtherColumns, is_padded: Bool) {
+  expect_others_ignored(others, is_padded, each(',', ';', '\t'))
+}
+
+// Generated headings seldom tie two separators. These do, since their commas stand around ours.
+test "other columns may make a tie between two separators" {
+  commas: List<Piece> = [:comma, :comma]
+  others = [2, 1, 0].map(place => OtherColumn { place: Place(place), heading: commas, cell: [] })
+  expect_others_ignored(others, false, '\t')
+}
+
+fn expect_others_ignored(others: [OtherColumn], is_padded: Bool, separator: csv.Separator) {
   var rows: List<List<Text>> = [
     ["date", "sunrise", "sunset"],
     ["2027-03-01", "06:00", "18:00"],
     ["2027-03-02", "05:58", "none"],
   ]
 
-  separator: csv.Separator = each(',', ';', '\t')
   var writer = csv.Writer.for_programs(separator)
   for index, edit row in rows {
     if is_padded { row = row.map(cell => "\t{cell} ") }
