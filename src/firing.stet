@@ -35,17 +35,26 @@ pub fn winners(take firings: List<Firing>) -> List<Firing> {
     }
   }
 
-  // In this order, the last firing of each minute is the one that wins it.
-  firings.sort_by(firing => (firing.start, firing.line))
+  // Sorting by line as well would be slower, so lines are only compared in a tie.
+  firings.sort_by(firing => firing.start)
   var kept = List<Firing>()
   kept.reserve(firings.size)
   for index, firing in firings {
-    invariant if index == 0 { kept.is_empty() } else { kept.last() == firings[index - 1] }
+    invariant if index == 0 {
+      kept.is_empty()
+    } else {
+      kept.last()?.start == firings[index - 1].start
+    }
+
     invariant every i in 0..kept.size {
       every j in i + 1..kept.size { kept[i].start.minute < kept[j].start.minute }
     }
 
-    if kept.last()?.start.minute == firing.start.minute { _ = kept.pop() }
+    if kept.last() is some(rival) and rival.start.minute == firing.start.minute {
+      if rival.start == firing.start and rival.line > firing.line { continue }
+      _ = kept.pop()
+    }
+
     kept.push(firing)
   }
 
