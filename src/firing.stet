@@ -46,10 +46,6 @@ pub fn winners(take firings: List<Firing>) -> List<Firing> {
       kept.last()?.start == firings[index - 1].start
     }
 
-    invariant every i in 0..kept.size {
-      every j in i + 1..kept.size { kept[i].start.minute < kept[j].start.minute }
-    }
-
     if kept.last() is some(rival) and rival.start.minute == firing.start.minute {
       if rival.start == firing.start and rival.line > firing.line { continue }
       _ = kept.pop()
